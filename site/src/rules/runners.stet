@@ -59,6 +59,19 @@ pub data Runner {
   tilt: Tilt = 0,
 }
 
+pub fn Runner.new(
+  shape: Shape,
+  radius: Radius,
+  color: Color,
+  lane: Lane = 24,
+  start: Start = 40,
+  speed: Speed = 0,
+  spin: Spin = 0,
+  tilt: Tilt = 0,
+) -> Runner {
+  Runner { shape, radius, color, lane, start, speed, spin, tilt }
+}
+
 pub fn Runner.get(self, setting: Setting) -> Int {
   claim setting.least <= result <= setting.most
 

@@ -1,0 +1,53 @@
+// A target is always the photograph of some lineup, and the player gets that lineup's shapes. That
+// is why every target can be made.
+import ./camera { preview }
+import ./judge { Silhouette, compare, perfect, silhouette }
+import ./runners { Runner }
+
+pub fn silhouette_of(lineup: [Runner]) -> Silhouette { silhouette(preview(lineup)) }
+
+// The solution's shapes with none of its settings, spread along the top and the bottom in turn.
+pub fn deal(solution: [Runner]) -> List<Runner> {
+  claim has_same_shapes(result, solution)
+
+  List.filled_by(solution.size, position => {
+    model = solution[position]
+    var runner = Runner(model.shape, model.radius, model.color)
+    runner.set(:lane, if position % 2 == 0 { 13 } else { 35 })
+    runner.set(:start, 13 + position * 54 / max(solution.size - 1, 1))
+    runner
+  })
+}
+
+pub fn has_same_shapes(lineup: [Runner], other: [Runner]) -> Bool {
+  if lineup.size != other.size { return false }
+  for position, runner in lineup {
+    if not is_same_shape(runner, other[position]) { return false }
+  }
+
+  true
+}
+
+fn is_same_shape(a: Runner, b: Runner) -> Bool {
+  a.shape == b.shape and a.radius == b.radius and a.color == b.color
+}
+
+// The runner after each of its five sliders has been moved to where the model has it.
+spec fn set_like(runner: Runner, model: Runner) -> Runner {
+  var moved = runner
+  moved.set(:speed, model.speed)
+  moved.set(:spin, model.spin)
+  moved.set(:tilt, model.tilt)
+  moved.set(:lane, model.lane)
+  moved.set(:start, model.start)
+  moved
+}
+
+// From the deal, or wherever the player has got to since, the sliders can reach a perfect score.
+pub proof fn can_be_made(solution: [Runner], lineup: [Runner]) {
+  require has_same_shapes(lineup, solution)
+  claim every position, model in solution { set_like(lineup[position], model) == model }
+  claim compare(silhouette_of(solution), silhouette_of(solution)).score() == perfect
+
+  judge.only_a_match_is_perfect(silhouette_of(solution), silhouette_of(solution))
+}
