@@ -1,0 +1,22 @@
+// Helpers with which page tests read the canvases back.
+import test_tabs { BrowserTab, TestColor, css }
+import ./rules/runners { Color }
+
+pub const film = ".stage .film"
+
+// The name of the photograph's color at a tick and a row, or "blank".
+pub fn photo_at(tab: BrowserTab, tick: Int, row: Int) -> Text {
+  scale = tab.bounding_box(css(film)).width / 400.0
+  name_of(tab.color_at(css(film), (F64(tick - 200) + 0.5) * scale, (F64(row) + 0.5) * scale))
+}
+
+// The same for the track, at a number of rows to the right of the slit.
+pub fn track_at(tab: BrowserTab, before_slit: Int, row: Int) -> Text {
+  scale = tab.bounding_box(css(".track")).width / 280.0
+  name_of(tab.color_at(css(".track"), F64(140 + before_slit) * scale, (F64(row) + 0.5) * scale))
+}
+
+fn name_of(pixel: TestColor) -> Text {
+  written = "#{pixel.r.hex(2)}{pixel.g.hex(2)}{pixel.b.hex(2)}"
+  Color.all.first_where(color => color.css == written)?.name else "blank"
+}

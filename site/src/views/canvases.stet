@@ -1,0 +1,44 @@
+// Each of these canvases paints itself again when what it shows has changed.
+import browser
+import ../paint/film
+import ../paint/track
+import ../rules/camera { Photo, columns, rows }
+import ../rules/runners { Runner }
+
+pub view Film(photo: Photo, lineup: List<Runner>, label: Str) {
+  var pen: CanvasRenderingContext2D? = none
+
+  task repaint {
+    restart on @pen is none, photo, lineup
+
+    film.paint(@pen else return, photo, lineup)
+  }
+
+  <canvas
+    class="film"
+    width={columns}
+    height={rows}
+    role="img"
+    aria-label={label}
+    on.mount={@pen = element.get_context("2d")}
+  ></canvas>
+}
+
+pub view Track(lineup: List<Runner>, tick: Int, selected: Int?) {
+  var pen: CanvasRenderingContext2D? = none
+
+  task repaint {
+    restart on @pen is none, lineup, tick, selected
+
+    track.paint(@pen else return, lineup, tick, selected)
+  }
+
+  <canvas
+    class="track"
+    width={track.width * track.sharpness}
+    height={rows * track.sharpness}
+    role="img"
+    aria-label="The track at tick {tick}"
+    on.mount={@pen = element.get_context("2d")}
+  ></canvas>
+}
