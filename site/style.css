@@ -16,3 +16,4 @@
 .paper canvas { position: absolute; inset: 0; width: 100%; height: 100% }
 
 canvas.track { display: block; width: 100%; height: auto; border-radius: 4px }
+.paper .corner { position: absolute; top: 0.5rem; right: 0.5rem; background: var(--card) }

@@ -1,4 +1,4 @@
-import test_tabs { open_tab }
+import test_tabs { becomes_true, open_blank_tab, open_tab, wait }
 import ./looking { photo_at, track_at }
 
 with test_tabs
@@ -9,5 +9,33 @@ test "the horse's body is a disc on the track, and twice as long in the photogra
   expect [85, 91, 149, 155].map(row => photo_at(tab, 405, row)).join(" ")
     == "blank brown brown blank"
   expect [85, 91, 149, 155].map(row => track_at(tab, 0, row)).join(" ") == "blank brown brown blank"
+  tab.type("Tick", "599")
   expect photo_at(tab, 467, 120) == "brown" and photo_at(tab, 471, 120) == "blank"
+}
+
+test "the film holds nothing from after the tick that's on show" {
+  tab = open_tab("/")
+  tab.type("Tick", "450")
+  tab.type("Tick", "405")
+  expect photo_at(tab, 405, 120) == "brown" and photo_at(tab, 406, 120) == "blank"
+}
+
+test "the demonstration can be paused, and otherwise goes round again" {
+  tab = open_tab("/")
+  tab.set_frame_rate(5)
+  tab.click("Pause")
+  wait(5s)
+  expect tab.is_visible("Tick 380")
+  tab.click("Resume")
+  wait(4s)
+  expect tab.is_visible("Tick 599")
+  expect becomes_true(3s, () => not tab.is_visible("Tick 599"))
+}
+
+test "the demonstration stands still for someone who wants less motion" {
+  tab = open_blank_tab()
+  tab.set_reduced_motion(true)
+  tab.visit("/")
+  wait(1s)
+  expect tab.is_visible("Tick 380") and tab.is_visible("Resume")
 }
