@@ -17,3 +17,8 @@
 
 canvas.track { display: block; width: 100%; height: auto; border-radius: 4px }
 .paper .corner { position: absolute; top: 0.5rem; right: 0.5rem; background: var(--card) }
+
+.top-bar { display: flex; flex-wrap: wrap; align-items: center; gap: 0.5rem 1.25rem }
+.top-bar hgroup { flex: 1 1 13rem }
+.top-bar h1 { font-size: 1.7rem }
+.top-bar p { margin: 0 }

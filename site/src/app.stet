@@ -1,10 +1,25 @@
-import ./views/demonstration { Demonstration }
+// The address's fragment chooses the screen, so the site works on any static host.
+import router
+import ./rules/pictures { Picture, solution }
+import ./views/home { Home }
+import ./views/puzzle { Puzzle }
+
+task scroll_to_top {
+  restart on router.fragment()
+
+  Window.scroll("html", 0, 0)
+}
 
 view Page() {
   <div class="page dark">
-    <main>
-      <h1>"Photo Finish Portraits"</h1>
-      <Demonstration/>
-    </main>
+    <Screen key={router.fragment()} fragment={router.fragment()}/>
   </div>
+}
+
+view Screen(fragment: Str) {
+  if Picture.from_name(fragment) is some(picture) {
+    <Puzzle title={picture.title} tip={picture.tip} solution={solution(picture)}/>
+  } else {
+    <Home/>
+  }
 }

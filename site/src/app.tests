@@ -1,5 +1,5 @@
-import test_tabs { becomes_true, open_blank_tab, open_tab, wait }
-import ./looking { photo_at, track_at }
+import test_tabs { becomes_true, css, open_blank_tab, open_tab, wait }
+import ./looking { layer_at, photo_at, track_at }
 
 with test_tabs
 
@@ -38,4 +38,19 @@ test "the demonstration stands still for someone who wants less motion" {
   tab.visit("/")
   wait(1s)
   expect tab.is_visible("Tick 380") and tab.is_visible("Resume")
+}
+
+test "a card opens its picture, with the target under the plain shapes" {
+  tab = open_tab("/")
+  expect tab.count(css(".gallery li")) == 12
+  tab.click("Flying saucer")
+  expect tab.texts(css("h1")) == ["Flying saucer"]
+
+  // The saucer is a disc of radius 36 at 0.3 rows a tick, so it reaches 120 ticks from tick 400.
+  expect layer_at(tab, "target", 518, 140).a == 255 and layer_at(tab, "target", 521, 140).a == 0
+  expect photo_at(tab, 265, 40) == "teal" and photo_at(tab, 535, 175) == "purple"
+  tab.click("Gallery")
+  expect tab.texts(css("h1")) == ["Photo Finish Portraits"]
+  tab.back()
+  expect tab.texts(css("h1")) == ["Flying saucer"]
 }

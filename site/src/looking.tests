@@ -2,15 +2,18 @@
 import test_tabs { BrowserTab, TestColor, css }
 import ./rules/runners { Color }
 
-pub const film = ".stage .film"
-
 // The name of the photograph's color at a tick and a row, or "blank".
 pub fn photo_at(tab: BrowserTab, tick: Int, row: Int) -> Text {
-  scale = tab.bounding_box(css(film)).width / 400.0
-  name_of(tab.color_at(css(film), (F64(tick - 200) + 0.5) * scale, (F64(row) + 0.5) * scale))
+  name_of(layer_at(tab, "film", tick, row))
 }
 
-// The same for the track, at a number of rows to the right of the slit.
+pub fn layer_at(tab: BrowserTab, name: Str, tick: Int, row: Int) -> TestColor {
+  layer = css(".stage .{name}")
+  scale = tab.bounding_box(layer).width / 400.0
+  tab.color_at(layer, (F64(tick - 200) + 0.5) * scale, (F64(row) + 0.5) * scale)
+}
+
+// The color on the track, at a number of rows to the right of the slit.
 pub fn track_at(tab: BrowserTab, before_slit: Int, row: Int) -> Text {
   scale = tab.bounding_box(css(".track")).width / 280.0
   name_of(tab.color_at(css(".track"), F64(140 + before_slit) * scale, (F64(row) + 0.5) * scale))

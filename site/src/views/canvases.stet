@@ -1,8 +1,10 @@
 // Each of these canvases paints itself again when what it shows has changed.
 import browser
 import ../paint/film
+import ../paint/silhouettes { Look }
 import ../paint/track
 import ../rules/camera { Photo, columns, rows }
+import ../rules/judge { Silhouette }
 import ../rules/runners { Runner }
 
 pub view Film(photo: Photo, lineup: List<Runner>, label: Str) {
@@ -39,6 +41,25 @@ pub view Track(lineup: List<Runner>, tick: Int, selected: Int?) {
     height={rows * track.sharpness}
     role="img"
     aria-label="The track at tick {tick}"
+    on.mount={@pen = element.get_context("2d")}
+  ></canvas>
+}
+
+// A guide lies under or over the film, and is never part of the photograph.
+pub view Guide(silhouette: Silhouette, look: Look, name: Literal) {
+  var pen: CanvasRenderingContext2D? = none
+
+  task repaint {
+    restart on @pen is none, silhouette, look
+
+    silhouettes.paint(@pen else return, silhouette, look)
+  }
+
+  <canvas
+    class={name}
+    width={columns * silhouettes.sharpness}
+    height={rows * silhouettes.sharpness}
+    aria-hidden="true"
     on.mount={@pen = element.get_context("2d")}
   ></canvas>
 }
