@@ -16,9 +16,25 @@
 .paper canvas { position: absolute; inset: 0; width: 100%; height: 100% }
 
 canvas.track { display: block; width: 100%; height: auto; border-radius: 4px }
+.paper .selection { filter: drop-shadow(0 0 1px #000) }
 .paper .corner { position: absolute; top: 0.5rem; right: 0.5rem; background: var(--card) }
 
 .top-bar { display: flex; flex-wrap: wrap; align-items: center; gap: 0.5rem 1.25rem }
 .top-bar hgroup { flex: 1 1 13rem }
 .top-bar h1 { font-size: 1.7rem }
 .top-bar p { margin: 0 }
+
+.panel {
+  display: grid;
+  gap: 0.9rem;
+  padding: 0.9rem;
+  border: 1px solid var(--border);
+  border-radius: var(--radius);
+  background: var(--card);
+}
+
+canvas.shape { display: block; width: 2.75rem; height: 2.75rem }
+
+.bronze { --medal: #d9925a }
+.silver { --medal: #cfd6e0 }
+.gold { --medal: #ffcf3f }

@@ -23,3 +23,20 @@ fn name_of(pixel: TestColor) -> Text {
   written = "#{pixel.r.hex(2)}{pixel.g.hex(2)}{pixel.b.hex(2)}"
   Color.all.first_where(color => color.css == written)?.name else "blank"
 }
+
+// The selected shape's speed, spin, tilt, lane and start, as the page words them.
+pub fn readings(tab: BrowserTab) -> Text { tab.texts(css(".reading")).join(", ") }
+
+pub fn overlap(tab: BrowserTab) -> Text { tab.texts(css(".overlap")).join(", ") }
+
+// Moves a slider, and lets go of it.
+pub fn slide(tab: BrowserTab, label: Str, notch: Int) { tab.type(label, "{notch}") }
+
+pub fn make_saucer(tab: BrowserTab) {
+  slide(tab, "Lane", 24)
+  slide(tab, "Start", 40)
+  tab.click("Shape 2: purple disc")
+  slide(tab, "Lane", 28)
+  slide(tab, "Start", 40)
+  slide(tab, "Speed", -7)
+}

@@ -17,6 +17,18 @@ pub fn paint(pen: CanvasRenderingContext2D, runner: Runner, edge: Str, edge_widt
   pen.stroke()
 }
 
+pub const badge_size = 96
+
+// A larger runner gets a larger badge, but not in proportion, or the smallest would be specks.
+pub fn paint_badge(pen: CanvasRenderingContext2D, runner: Runner) {
+  scale = (16.0 + F64(runner.radius) / 2.0) / F64(runner.radius)
+  pen.reset_transform()
+  pen.clear_rect(0, 0, badge_size, badge_size)
+  pen.translate(badge_size / 2, badge_size / 2)
+  pen.scale(scale, scale)
+  paint(pen, runner, "#ffffffa0", 2.0 / scale)
+}
+
 fn trace_shape(pen: CanvasRenderingContext2D, shape: Shape, radius: F64) {
   match shape {
     :disc => pen.arc(0, 0, radius, 0, tau)

@@ -100,6 +100,10 @@ pub fn Runner.set(edit self, setting: Setting, notch: Int) {
   }
 }
 
+pub fn Runner.is_affected_by(self, setting: Setting) -> Bool {
+  not (@shape.is_round() and setting is :spin | :tilt)
+}
+
 pub fn Runner.row(self) -> Int { @lane * rows_per_lane }
 
 pub fn Runner.start_tick(self) -> Int { @start * ticks_per_start }

@@ -1,5 +1,6 @@
 // Each of these canvases paints itself again when what it shows has changed.
 import browser
+import ../paint/figures
 import ../paint/film
 import ../paint/silhouettes { Look }
 import ../paint/track
@@ -59,6 +60,24 @@ pub view Guide(silhouette: Silhouette, look: Look, name: Literal) {
     class={name}
     width={columns * silhouettes.sharpness}
     height={rows * silhouettes.sharpness}
+    aria-hidden="true"
+    on.mount={@pen = element.get_context("2d")}
+  ></canvas>
+}
+
+pub view Badge(runner: Runner) {
+  var pen: CanvasRenderingContext2D? = none
+
+  task repaint {
+    restart on @pen is none, runner
+
+    figures.paint_badge(@pen else return, runner)
+  }
+
+  <canvas
+    class="shape"
+    width={figures.badge_size}
+    height={figures.badge_size}
     aria-hidden="true"
     on.mount={@pen = element.get_context("2d")}
   ></canvas>

@@ -1,25 +1,37 @@
 // The screen on which a target is made.
 import icons { Icon }
-import ./canvases { Film, Guide }
-import ./stage { Stage }
-import ../rules/camera { preview }
+import ./controls { Controls }
+import ./scores { ScoreBar }
+import ./workbench { Workbench }
+import ../rules/judge { compare }
 import ../rules/puzzles { deal, silhouette_of }
 import ../rules/runners { Runner }
+import ../state/editor { editor }
+import ../state/playback { playback }
 
 pub view Puzzle(title: Str, tip: Str, solution: List<Runner>) {
-  var tick = 400
-  live lineup = deal(solution)
+  live dealt = deal(solution)
+  live player = playback()
+  live work = editor(@dealt, on.touch: @player.preview_at(value.crossing_tick()))
   live target = silhouette_of(solution)
+  live score = compare(silhouette_of(@work.lineup), @target).score()
 
   <title>"{title} · Photo Finish Portraits"</title>
   <main>
     <header class="top-bar">
       <a class="button ghost" href="#"><Icon name={icons.arrow_left}/>"Gallery"</a>
       <hgroup><h1>{title}</h1><p>{tip}</p></hgroup>
+      <ScoreBar score={@score}/>
     </header>
-    <Stage lineup={@lineup} tick={@tick} caption="Preview" on.seek={@tick = value}>
-      <Guide silhouette={@target} look={:filled("#d3ccbe")} name="target"/>
-      <Film photo={preview(@lineup)} lineup={@lineup} label="Your photograph"/>
-    </Stage>
+    <Workbench work={@work} player={@player} target={@target}/>
+    <Controls work={@work}>
+      <button
+        class="ghost"
+        disabled={@work.lineup == @dealt}
+        on.click={@work.replace_lineup(@dealt, 0)}
+      >
+        <Icon name={icons.rotate_ccw}/>"Reset"
+      </button>
+    </Controls>
   </main>
 }

@@ -1,0 +1,73 @@
+// The lineup that's being worked on. A drag or a slide changes it many times, and is then settled
+// as one step to undo.
+import extra/undo
+import ../rules/runners { Runner, Setting }
+
+// `on.touch` gives the selected runner whenever it's chosen or the lineup changes.
+pub helper editor(first_lineup: List<Runner>, on.touch: Runner) {
+  pub var lineup = first_lineup
+  pub var selected = 0
+  var settled = first_lineup
+  var history = undo.History<List<Runner>>.new()
+
+  pub live runner = @lineup[@selected]
+  pub live can_undo = @history.can_undo() or @lineup != @settled
+  pub live can_redo = @history.can_redo() and @lineup == @settled
+
+  task open { select(0) }
+
+  pub fn select(position: Int) {
+    @selected = position
+    on.touch(@runner)
+  }
+
+  pub fn adjust(setting: Setting, notch: Int) {
+    @lineup[@selected].set(setting, notch)
+    on.touch(@runner)
+  }
+
+  pub fn nudge(setting: Setting, notches: Int) {
+    settle()
+    adjust(setting, @runner.get(setting) + notches)
+    settle()
+  }
+
+  pub fn replace_lineup(next: List<Runner>, select_position: Int) {
+    settle()
+    @lineup = next
+    select(select_position)
+    settle()
+  }
+
+  pub fn settle() {
+    if @lineup == @settled { return }
+    @history.record(@settled)
+    keep()
+  }
+
+  pub fn step_back() {
+    settle()
+    if @history.undo(edit @lineup) { show_step() }
+  }
+
+  pub fn step_forward() {
+    settle()
+    if @history.redo(edit @lineup) { show_step() }
+  }
+
+  fn show_step() {
+    select(first_difference(@lineup, @settled))
+    keep()
+  }
+
+  fn keep() { @settled = @lineup }
+}
+
+// The position of the first runner that has changed, or else of the last runner.
+fn first_difference(lineup: [Runner], earlier: [Runner]) -> Int {
+  for position, runner in lineup {
+    if earlier.get(position) != runner { return position }
+  }
+
+  lineup.size - 1
+}

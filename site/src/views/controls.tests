@@ -1,0 +1,56 @@
+import test_tabs { open_tab }
+import ../looking { make_saucer, overlap, photo_at, readings, slide }
+
+with test_tabs
+
+test "each slider sets the selected shape, and no other" {
+  tab = open_tab("/#sailboat")
+  for (label, notch) in [("Speed", -6), ("Spin", -3), ("Tilt", 4), ("Lane", 20), ("Start", 7)] {
+    slide(tab, label, notch)
+  }
+
+  expect readings(tab) == "0.35×, 0.75° left, 60° right, 20, tick 35"
+  expect tab.is_visible("It crosses at tick 235.") and tab.is_visible("Tick 235")
+  tab.click("Shape 4: blue triangle")
+  expect readings(tab) == "1×, none, none, 35, tick 335" and tab.value("Speed") == "0"
+}
+
+test "the preview and the overlap follow the sliders" {
+  tab = open_tab("/#saucer")
+  expect tab.is_visible("Bronze at 70%")
+  make_saucer(tab)
+  expect overlap(tab) == "100%" and photo_at(tab, 285, 140) == "purple"
+  expect tab.is_visible("Good for gold")
+
+  // The ellipse has an area of 13,570 and the dome adds 3,290. At half speed the ellipse loses
+  // two fifths of its area and the dome makes up 240 of that, which leaves 69% of the whole.
+  slide(tab, "Speed", -4)
+  expect overlap(tab).starts_with("69") and photo_at(tab, 285, 140) == "blank"
+}
+
+test "a disc has no spin or tilt to set" {
+  tab = open_tab("/#saucer")
+  expect tab.is_enabled("Spin") and tab.is_enabled("Tilt")
+  tab.click("Shape 2: purple disc")
+  expect tab.is_disabled("Spin") and tab.is_disabled("Tilt") and tab.is_enabled("Speed")
+}
+
+test "Undo and Redo go to the shape that they change" {
+  tab = open_tab("/#saucer")
+  expect tab.is_disabled("Undo") and tab.is_disabled("Redo")
+  slide(tab, "Lane", 20)
+  tab.click("Shape 2: purple disc")
+  tab.click("Undo")
+  expect readings(tab) == "1×, none, none, 13, tick 65" and tab.is_disabled("Undo")
+  tab.click("Redo")
+  expect readings(tab) == "1×, none, none, 20, tick 65" and tab.is_disabled("Redo")
+}
+
+test "Reset can be undone" {
+  tab = open_tab("/#saucer")
+  make_saucer(tab)
+  tab.click("Reset")
+  expect readings(tab) == "1×, none, none, 13, tick 65" and tab.is_disabled("Reset")
+  tab.click("Undo")
+  expect overlap(tab) == "100%"
+}

@@ -1,0 +1,17 @@
+.score { display: grid; grid-template-columns: 1fr auto; align-items: baseline; gap: 0.2rem; width: 16rem; white-space: nowrap }
+.score small { color: var(--muted-foreground) }
+.overlap { font-size: 1.4rem; font-variant-numeric: tabular-nums }
+
+.bar { position: relative; grid-column: 1 / -1; height: 6px; border-radius: 3px; background: #ffffff22 }
+.filled { height: 100%; border-radius: inherit; background: var(--medal, #7f93bd); transition: width 0.15s }
+
+.bar i {
+  position: absolute;
+  top: -4px;
+  width: 14px;
+  height: 14px;
+  translate: -50%;
+  border: 2px solid var(--background);
+  border-radius: 50%;
+  background: var(--medal);
+}
