@@ -1,6 +1,7 @@
 // The lineup that's being worked on. A drag or a slide changes it many times, and is then settled
 // as one step to undo.
 import extra/undo
+import ../rules/grips { Grip, Point }
 import ../rules/runners { Runner, Setting }
 
 // `on.touch` gives the selected runner whenever it's chosen or the lineup changes.
@@ -8,9 +9,11 @@ pub helper editor(first_lineup: List<Runner>, on.touch: Runner) {
   pub var lineup = first_lineup
   pub var selected = 0
   var settled = first_lineup
+  var grip: Grip? = none
   var history = undo.History<List<Runner>>.new()
 
   pub live runner = @lineup[@selected]
+  pub live held_by = @grip?.pointer
   pub live can_undo = @history.can_undo() or @lineup != @settled
   pub live can_redo = @history.can_redo() and @lineup == @settled
 
@@ -39,7 +42,27 @@ pub helper editor(first_lineup: List<Runner>, on.touch: Runner) {
     settle()
   }
 
+  pub fn take_hold(position: Int, pointer: Int, at: Point) {
+    settle()
+    select(position)
+    @grip = Grip { pointer, pressed_at: at, runner: @runner }
+  }
+
+  pub fn drag_to(at: Point) {
+    moved = (@grip else return).dragged_to(at)
+    if moved == @runner { return }
+    @lineup[@selected] = moved
+    on.touch(@runner)
+  }
+
+  pub fn cancel_drag() {
+    if @grip is some(grip) { drag_to(grip.pressed_at) }
+    settle()
+  }
+
+  // This ends any drag, so that a key that's pressed halfway through one can't be overwritten.
   pub fn settle() {
+    @grip = none
     if @lineup == @settled { return }
     @history.record(@settled)
     keep()

@@ -1,5 +1,6 @@
 // The stage, showing the preview of a lineup that's being worked on.
 import ./canvases { Film, Guide }
+import ./drag_surface { DragSurface }
 import ./stage { Stage }
 import ../rules/camera { preview }
 import ../rules/judge { Silhouette }
@@ -26,5 +27,6 @@ pub view Workbench(work: editor, player: playback, target: Silhouette?) {
       <Guide silhouette={wanted} look={:outlined("#a39a88", 0.67)} name="target-edge"/>
     }
     <Guide silhouette={@selection} look={:outlined("#ffffff", 1.34)} name="selection"/>
+    <DragSurface work={work} photo={@photo}/>
   </Stage>
 }
