@@ -38,3 +38,10 @@ canvas.shape { display: block; width: 2.75rem; height: 2.75rem }
 .bronze { --medal: #d9925a }
 .silver { --medal: #cfd6e0 }
 .gold { --medal: #ffcf3f }
+
+.announcement { position: absolute; inset: 0; display: grid; pointer-events: none }
+.result { display: grid; place-content: center; justify-items: center; gap: 0.7rem; padding: 0.75rem; background: #151a28e0; text-align: center; pointer-events: auto }
+.result h2 { font: 700 1.9rem/1.1 var(--font-heading) }
+.result :is(h2, p) { margin: 0 }
+.result .row { justify-content: center }
+.race-button { min-width: 9.5rem }

@@ -1,5 +1,6 @@
 // The address's fragment chooses the screen, so the site works on any static host.
 import router
+import widgets/toasts
 import ./rules/pictures { Picture, solution }
 import ./views/home { Home }
 import ./views/puzzle { Puzzle }
@@ -13,12 +14,18 @@ task scroll_to_top {
 view Page() {
   <div class="page dark">
     <Screen key={router.fragment()} fragment={router.fragment()}/>
+    <toasts.ToastList/>
   </div>
 }
 
 view Screen(fragment: Str) {
   if Picture.from_name(fragment) is some(picture) {
-    <Puzzle title={picture.title} tip={picture.tip} solution={solution(picture)}/>
+    <Puzzle
+      title={picture.title}
+      tip={picture.tip}
+      solution={solution(picture)}
+      next={picture.next()}
+    />
   } else {
     <Home/>
   }

@@ -1,5 +1,5 @@
 // Helpers with which page tests read the canvases back.
-import test_tabs { BrowserTab, TestColor, css }
+import test_tabs { BrowserTab, TestColor, css, wait }
 import ./rules/runners { Color }
 
 // The name of the photograph's color at a tick and a row, or "blank".
@@ -39,4 +39,10 @@ pub fn make_saucer(tab: BrowserTab) {
   slide(tab, "Lane", 28)
   slide(tab, "Start", 40)
   slide(tab, "Speed", -7)
+}
+
+pub fn run_race(tab: BrowserTab) {
+  tab.set_frame_rate(4)
+  tab.click("Run the race")
+  wait(8s)
 }

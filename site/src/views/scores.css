@@ -15,3 +15,6 @@
   border-radius: 50%;
   background: var(--medal);
 }
+
+.medal { display: grid; place-items: center; width: 4rem; height: 4rem; border-radius: 50%; background: var(--medal); color: #221a08 }
+.medal :global(svg) { width: 2.2rem; height: 2.2rem }

@@ -1,4 +1,6 @@
-import ../rules/judge { Medal, Score, medal_for, percent }
+import icons { Icon }
+import ../rules/judge { Medal, Score, medal_for, percent, perfect }
+import ../rules/pictures { Picture }
 
 // The overlap so far, on a bar with a mark for each medal.
 pub view ScoreBar(score: Score) {
@@ -16,4 +18,22 @@ pub view ScoreBar(score: Score) {
       }
     </div>
   </div>
+}
+
+pub view Verdict(score: Score, next: Picture?) {
+  if medal_for(score) is some(medal) {
+    <div class="medal {medal.name}"><Icon name={icons.medal}/></div>
+    <h2>
+      if score == perfect { "A perfect likeness!" } else { "{medal.label}!" }
+    </h2>
+    <p>"The judge makes it {percent(score)}."</p>
+    if next is some(picture) {
+      <a class="button primary" href="#{picture.name}">"Next: {picture.title}"</a>
+    } else {
+      <a class="button primary" href="#">"Back to the gallery"</a>
+    }
+  } else {
+    <h2>"No medal yet"</h2>
+    <p>"The judge makes it {percent(score)}, and bronze takes {percent(Medal.bronze.least)}."</p>
+  }
 }

@@ -15,6 +15,7 @@ figcaption {
 figcaption strong { color: var(--foreground) }
 .clock { color: var(--primary-text); font-family: ui-monospace, monospace }
 .cursor { position: absolute; inset-block: 0; width: 1px; background: var(--slit); pointer-events: none }
+.arena { position: relative }
 .slit-note { margin: 0.5rem 0 0; color: var(--muted-foreground); font-size: 0.8rem; text-align: center }
 
 .ruler { position: relative; height: 2.3rem }

@@ -5,13 +5,14 @@ import ../rules/runners { Runner }
 
 const ticks_between_marks = 50
 
-// The children are the photograph's layers.
+// The children are the photograph's layers, and `announcement` is laid over the track.
 pub view Stage(
   lineup: List<Runner>,
   tick: Int,
   caption: Str,
   selected: Int? = none,
   on.seek: Int,
+  announcement: view(),
   children: view(),
 ) {
   <div class="stage">
@@ -27,7 +28,10 @@ pub view Stage(
     </figure>
     <figure>
       <figcaption><strong>"The track"</strong><span class="clock">"Tick {tick}"</span></figcaption>
-      <Track lineup={lineup} tick={tick} selected={selected}/>
+      <div class="arena">
+        <Track lineup={lineup} tick={tick} selected={selected}/>
+        announcement()
+      </div>
       <p class="slit-note">"The camera sees only the red slit."</p>
     </figure>
   </div>

@@ -1,32 +1,87 @@
-// The stage, showing the preview of a lineup that's being worked on.
+// The stage for a lineup that's being worked on, which shows either its preview or its race.
+import icons { Icon }
 import ./canvases { Film, Guide }
 import ./drag_surface { DragSurface }
 import ./stage { Stage }
-import ../rules/camera { preview }
+import ../paint/prints
+import ../rules/camera { first_tick, preview }
 import ../rules/judge { Silhouette }
 import ../rules/puzzles { silhouette_of }
+import ../rules/races { Race }
 import ../state/editor { editor }
 import ../state/playback { playback }
 
-pub view Workbench(work: editor, player: playback, target: Silhouette?) {
-  live photo = preview(work.lineup)
-  live selection = silhouette_of([work.runner])
-
+// The children are what's announced when a race finishes.
+pub view Workbench(work: editor, player: playback, target: Silhouette?, children: view()) {
   <Stage
     lineup={work.lineup}
     tick={player.tick}
-    caption="Preview"
-    selected={work.selected}
+    caption={caption(player.race)}
+    selected={if player.race is none { work.selected } else { none }}
     on.seek={player.seek(value)}
   >
-    if target is some(wanted) {
-      <Guide silhouette={wanted} look={:filled("#d3ccbe")} name="target"/>
+    view announcement() {
+      <div class="announcement" role="status">
+        if player.race is some(race) and race.is_finished() {
+          <Result race={race} on.close={work.select(work.selected)}>children()</Result>
+        }
+      </div>
     }
-    <Film photo={@photo} lineup={work.lineup} label="The preview"/>
-    if target is some(wanted) {
-      <Guide silhouette={wanted} look={:outlined("#a39a88", 0.67)} name="target-edge"/>
+    if player.race is some(race) {
+      <Film photo={race.film} lineup={race.lineup} label="The race's photograph"/>
+      <button class="small corner" on.click={work.select(work.selected)}>
+        "Back to the preview"
+      </button>
+    } else {
+      <Preview work={work} target={target}/>
     }
-    <Guide silhouette={@selection} look={:outlined("#ffffff", 1.34)} name="selection"/>
-    <DragSurface work={work} photo={@photo}/>
   </Stage>
+}
+
+fn caption(current: Race?) -> Text {
+  race = current else return "Preview: drag the shapes about"
+  if race.tick < first_tick { return "The camera starts at tick {first_tick}" }
+  if race.is_finished() { "As raced" } else { "Developing" }
+}
+
+view Preview(work: editor, target: Silhouette?) {
+  live photo = preview(work.lineup)
+  live selection = silhouette_of([work.runner])
+
+  if target is some(wanted) {
+    <Guide silhouette={wanted} look={:filled("#d3ccbe")} name="target"/>
+  }
+  <Film photo={@photo} lineup={work.lineup} label="The preview"/>
+  if target is some(wanted) {
+    <Guide silhouette={wanted} look={:outlined("#a39a88", 0.67)} name="target-edge"/>
+  }
+  <Guide silhouette={@selection} look={:outlined("#ffffff", 1.0)} name="selection"/>
+  <DragSurface work={work} photo={@photo}/>
+}
+
+view Result(race: Race, on.close, children: view()) {
+  <div class="result">
+    children()
+    <div class="row">
+      <button on.click={on.close()}>"Keep adjusting"</button>
+      <button on.click={await prints.download(race)}>
+        <Icon name={icons.download}/>"Save the photo"
+      </button>
+    </div>
+  </div>
+}
+
+pub view RaceButton(work: editor, player: playback) {
+  <button class="primary race-button" on.click={player.toggle(work.lineup)}>
+    <Icon name={if player.is_running { icons.pause } else { icons.play }}/>
+    if player.is_running {
+      "Pause"
+    } else if player.is_finished {
+      "Race again"
+    } else if player.race is none {
+      "Run the race"
+    } else {
+      "Resume"
+    }
+  </button>
 }
