@@ -2,6 +2,7 @@
 import router
 import widgets/toasts
 import ./rules/pictures { Picture, solution }
+import ./state/records
 import ./views/home { Home }
 import ./views/puzzle { Puzzle }
 
@@ -25,6 +26,7 @@ view Screen(fragment: Str) {
       tip={picture.tip}
       solution={solution(picture)}
       next={picture.next()}
+      on.raced={records.enter(picture, value)}
     />
   } else {
     <Home/>

@@ -43,7 +43,7 @@ test "the demonstration stands still for someone who wants less motion" {
 test "a card opens its picture, with the target under the plain shapes" {
   tab = open_tab("/")
   expect tab.count(css(".gallery li")) == 12
-  tab.click("Flying saucer")
+  tab.click(css("a", showing: "Flying saucer"))
   expect tab.texts(css("h1")) == ["Flying saucer"]
 
   // The saucer is a disc of radius 36 at 0.3 rows a tick, so it reaches 120 ticks from tick 400.

@@ -1,10 +1,15 @@
 // A target is always the photograph of some lineup, and the player gets that lineup's shapes. That
 // is why every target can be made.
 import ./camera { preview }
-import ./judge { Silhouette, compare, perfect, silhouette }
+import ./codes { decode }
+import ./judge { Score, Silhouette, compare, perfect, silhouette }
 import ./runners { Runner }
 
 pub fn silhouette_of(lineup: [Runner]) -> Silhouette { silhouette(preview(lineup)) }
+
+pub fn score_of(lineup: [Runner], solution: [Runner]) -> Score {
+  compare(silhouette_of(lineup), silhouette_of(solution)).score()
+}
 
 // The solution's shapes with none of its settings, spread along the top and the bottom in turn.
 pub fn deal(solution: [Runner]) -> List<Runner> {
@@ -17,6 +22,14 @@ pub fn deal(solution: [Runner]) -> List<Runner> {
     runner.set(:start, 13 + position * 54 / max(solution.size - 1, 1))
     runner
   })
+}
+
+// A saved attempt is no use if it's damaged, or was made with other shapes.
+pub fn restore(code: Str, solution: [Runner]) -> List<Runner>? {
+  claim if result is some(lineup) { has_same_shapes(lineup, solution) }
+
+  saved = try decode(code)
+  if has_same_shapes(saved, solution) { saved } else { none }
 }
 
 pub fn has_same_shapes(lineup: [Runner], other: [Runner]) -> Bool {

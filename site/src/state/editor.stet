@@ -4,8 +4,9 @@ import extra/undo
 import ../rules/grips { Grip, Point }
 import ../rules/runners { Runner, Setting }
 
-// `on.touch` gives the selected runner whenever it's chosen or the lineup changes.
-pub helper editor(first_lineup: List<Runner>, on.touch: Runner) {
+// `on.touch` gives the selected runner whenever it's chosen or the lineup changes, and `on.keep`
+// gives each lineup that's settled on.
+pub helper editor(first_lineup: List<Runner>, on.touch: Runner, on.keep: List<Runner>) {
   pub var lineup = first_lineup
   pub var selected = 0
   var settled = first_lineup
@@ -68,6 +69,15 @@ pub helper editor(first_lineup: List<Runner>, on.touch: Runner) {
     keep()
   }
 
+  // Takes up another tab's work. The history goes, or Undo would erase that work.
+  pub fn adopt(other: List<Runner>) {
+    @grip = none
+    @history.clear()
+    @lineup = other
+    @settled = other
+    select(min(@selected, other.size - 1))
+  }
+
   pub fn step_back() {
     settle()
     if @history.undo(edit @lineup) { show_step() }
@@ -83,7 +93,10 @@ pub helper editor(first_lineup: List<Runner>, on.touch: Runner) {
     keep()
   }
 
-  fn keep() { @settled = @lineup }
+  fn keep() {
+    @settled = @lineup
+    on.keep(@lineup)
+  }
 }
 
 // The position of the first runner that has changed, or else of the last runner.

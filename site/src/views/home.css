@@ -32,3 +32,4 @@ h2 { font-size: 1.6rem }
 .gallery li { margin: 0 }
 .gallery .paper { width: 100% }
 .gallery small { color: var(--muted-foreground) }
+.gallery .won { padding: 0 0.5rem; border-radius: 1rem; background: var(--medal); color: #221a08; font-weight: 600 }

@@ -1,19 +1,33 @@
 // The screen on which a target is made.
 import icons { Icon }
+import storage
 import ./controls { Controls }
 import ./scores { ScoreBar, Verdict }
 import ./workbench { RaceButton, Workbench }
+import ../rules/codes { encode }
 import ../rules/judge { compare }
 import ../rules/pictures { Picture }
-import ../rules/puzzles { deal, silhouette_of }
+import ../rules/puzzles { deal, restore, silhouette_of }
 import ../rules/runners { Runner }
 import ../state/editor { editor }
 import ../state/playback { playback }
 
-pub view Puzzle(title: Str, tip: Str, solution: List<Runner>, next: Picture?) {
+pub view Puzzle(
+  title: Str,
+  tip: Str,
+  solution: List<Runner>,
+  next: Picture?,
+  on.raced: List<Runner>,
+) {
   live dealt = deal(solution)
-  live player = playback()
-  live work = editor(@dealt, on.touch: @player.preview_at(value.crossing_tick()))
+  live draft = storage.slot("draft/{encode(solution)}", "", on.outside_change: @work.adopt(@saved))
+  live saved: List<Runner> = restore(@draft.value, solution) else @dealt
+  live player = playback(on.finish: on.raced(@work.lineup))
+  live work = editor(
+    @saved,
+    on.touch: @player.preview_at(value.crossing_tick()),
+    on.keep: @draft.set(encode(value)),
+  )
   live target = silhouette_of(solution)
   live score = compare(silhouette_of(@work.lineup), @target).score()
 

@@ -1,0 +1,40 @@
+import test_tabs { css, open_blank_tab, open_tab }
+import ../looking { make_saucer, overlap, readings, run_race, slide }
+
+with test_tabs
+
+test "a medal takes a race, and only a better race replaces it" {
+  tab = open_tab("/#saucer")
+  make_saucer(tab)
+  tab.click("Gallery")
+  expect tab.count(css(".won")) == 0
+  tab.click("Start playing")
+  tab.click("Shape 2: purple disc")
+  for speed in [-6, -7, -5] {
+    slide(tab, "Speed", speed)
+    run_race(tab)
+  }
+
+  tab.visit("/")
+  expect tab.texts(css(".gallery li"))[..2] == ["Flying saucer Gold, 100%", "Toadstool 3 shapes"]
+  expect tab.is_visible("Carry on: Toadstool")
+}
+
+test "work outlasts a reload, and shows in a second tab" {
+  tab = open_tab("/#saucer")
+  other = open_tab("/#saucer")
+  slide(other, "Lane", 5)
+  make_saucer(tab)
+  tab.reload()
+  expect overlap(tab) == "100%" and overlap(other) == "100%" and other.is_disabled("Undo")
+}
+
+test "saved work that's damaged, or has the wrong shapes, is ignored" {
+  code = each("nonsense", encode(solution(:horse)))
+  tab = open_blank_tab()
+  tab.store(:local, "best", "\{\"saucer\": \"{code}\"}")
+  tab.store(:local, "draft/{encode(solution(:saucer))}", "\"{code}\"")
+  tab.visit("/")
+  tab.click("Start playing")
+  expect readings(tab) == "1×, none, none, 13, tick 65"
+}
