@@ -32,7 +32,10 @@ test "work outlasts a reload, and shows in a second tab" {
 test "saved work that's damaged, or has the wrong shapes, is ignored" {
   code = each("nonsense", encode(solution(:horse)))
   tab = open_blank_tab()
-  tab.store(:local, "best", "\{\"saucer\": \"{code}\"}")
+  tab.store(:local, "best", json.encode(Best {
+    codes: Map.of(Picture.all, picture => ("{picture.name}", "{code}")),
+  }))
+
   tab.store(:local, "draft/{encode(solution(:saucer))}", "\"{code}\"")
   tab.visit("/")
   tab.click("Start playing")
