@@ -45,3 +45,6 @@ canvas.shape { display: block; width: 2.75rem; height: 2.75rem }
 .result :is(h2, p) { margin: 0 }
 .result .row { justify-content: center }
 .race-button { min-width: 9.5rem }
+
+/* In their usual corner, toasts would cover the sliders. */
+.toasts { --toasts-inset: 7.5rem 1rem auto auto }

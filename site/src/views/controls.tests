@@ -54,3 +54,15 @@ test "Reset can be undone" {
   tab.click("Undo")
   expect overlap(tab) == "100%"
 }
+
+test "a hint sets one slider and says so, until there's nothing left to set" {
+  tab = open_tab("/#saucer")
+  tab.click("Shape 2: purple disc")
+  tab.click("Hint")
+  expect tab.is_visible("The disc's start is now tick 200.")
+  expect readings(tab) == "1×, none, none, 35, tick 200"
+  for _ in 0..4 { tab.click("Hint") }
+  expect overlap(tab) == "100%" and tab.is_disabled("Hint")
+  tab.click("Undo")
+  expect readings(tab) == "1×, none, none, 13, tick 200"
+}

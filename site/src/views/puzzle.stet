@@ -1,14 +1,17 @@
 // The screen on which a target is made.
 import icons { Icon }
 import storage
+import widgets/toasts
 import ./controls { Controls }
 import ./scores { ScoreBar, Verdict }
 import ./workbench { RaceButton, Workbench }
 import ../rules/codes { encode }
-import ../rules/judge { compare }
+import ../rules/hints { hint_for }
+import ../rules/judge { compare, perfect }
 import ../rules/pictures { Picture }
 import ../rules/puzzles { deal, restore, silhouette_of }
 import ../rules/runners { Runner }
+import ../rules/wording { reading }
 import ../state/editor { editor }
 import ../state/playback { playback }
 
@@ -31,6 +34,17 @@ pub view Puzzle(
   live target = silhouette_of(solution)
   live score = compare(silhouette_of(@work.lineup), @target).score()
 
+  fn give_hint() {
+    hint = hint_for(@work.lineup, solution, @work.selected) else return
+    @work.select(hint.position)
+    @work.nudge(hint.setting, hint.notch - @work.runner.get(hint.setting))
+    runner = @work.runner
+    toasts.show(
+      "The {runner.shape.name}'s {hint.setting.name} is now {reading(runner, hint.setting)}.",
+      duration: 3s,
+    )
+  }
+
   <title>"{title} · Photo Finish Portraits"</title>
   <main>
     <header class="top-bar">
@@ -43,6 +57,9 @@ pub view Puzzle(
       <Verdict score={@score} next={next}/>
     </Workbench>
     <Controls work={@work}>
+      <button disabled={@score == perfect} on.click={give_hint()}>
+        <Icon name={icons.lightbulb}/>"Hint"
+      </button>
       <button
         class="ghost"
         disabled={@work.lineup == @dealt}

@@ -1,0 +1,39 @@
+import ./camera
+import ./judge { perfect }
+import ./pictures { Picture, solution }
+import ./puzzles { deal, score_of }
+
+fn follow_hints(take lineup: List<Runner>, model: [Runner]) -> List<Runner> {
+  for _ in 0..lineup.size * Setting.all.size {
+    hint = hint_for(lineup, model, 1) else break
+    lineup[hint.position].set(hint.setting, hint.notch)
+  }
+
+  lineup
+}
+
+test "five hints for each shape are enough to make each picture" {
+  model = solution(each(Picture.all))
+  made = follow_hints(deal(model), model)
+  expect score_of(made, model) == perfect and hint_for(made, model, 0) is none
+}
+
+test "hints make any other target too" (first: Runner, second: Runner) {
+  model = [first, second, Runner { ..first, lane: second.lane }]
+  made = follow_hints(deal(model), model)
+  for runner in model {
+    tick = runner.crossing_tick() + 2
+    marked = camera.expose(made, tick).map(seen => seen != camera.nobody)
+    expect marked == camera.expose(model, tick).map(seen => seen != camera.nobody)
+  }
+}
+
+test "twins may swap places, and a square may be turned by a right angle" {
+  left = Runner(:square, 40, :teal, start: 30)
+  right = Runner { ..left, start: 50 }
+  expect hint_for([Runner { ..right, tilt: 6 }, left], [left, right], 0) is none
+  expect hint_for([right, Runner { ..left, start: 5 }], [left, right], 0)
+    == Hint { position: 1, setting: :start, notch: 30 }
+  expect hint_for([right, right], [left, right], 1)
+    == Hint { position: 0, setting: :start, notch: 30 }
+}
