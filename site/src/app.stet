@@ -1,10 +1,12 @@
 // The address's fragment chooses the screen, so the site works on any static host.
 import router
 import widgets/toasts
+import ./rules/codes { challenge_prefix, decode }
 import ./rules/pictures { Picture, solution }
 import ./state/records
 import ./views/home { Home }
 import ./views/puzzle { Puzzle }
+import ./views/studio { Studio }
 
 task scroll_to_top {
   restart on router.fragment()
@@ -28,7 +30,27 @@ view Screen(fragment: Str) {
       next={picture.next()}
       on.raced={records.enter(picture, value)}
     />
+  } else if fragment.strip_prefix(challenge_prefix) is some(code) {
+    <Challenge code={code}/>
+  } else if fragment == "studio" {
+    <Studio/>
   } else {
+    <Home/>
+  }
+}
+
+view Challenge(code: Str) {
+  if decode(code) is some(lineup) {
+    <Puzzle
+      title="A challenge"
+      tip="Someone made this picture from these very shapes. Can you?"
+      solution={lineup}
+      next={none}
+    />
+  } else {
+    <p class="alert warning" role="alert">
+      "That challenge's link is damaged. Ask for it to be sent again."
+    </p>
     <Home/>
   }
 }

@@ -32,8 +32,11 @@ pub table Setting | label: Str | least: Int | most: Int {
   start           | "Start"    | 0          | 79
 }
 
+pub const smallest_radius = 8
+pub const largest_radius = 60
+
 // This is in rows. Even the largest and slowest runner is clear of the slit while it waits.
-pub type Radius = Int where 8 <= it <= 60
+pub type Radius = Int where smallest_radius <= it <= largest_radius
 
 pub table Color | css: Literal {
   coal          | "#2b2d3a"

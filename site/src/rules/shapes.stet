@@ -2,13 +2,13 @@
 import ./angles { degree, distance_along }
 
 // A shape looks the same again after a turn of `symmetry` degrees.
-pub table Shape | label: Str | symmetry: Int {
-  disc          | "Disc"     | 1
-  ring          | "Ring"     | 1
-  dome          | "Dome"     | 360
-  square        | "Square"   | 90
-  triangle      | "Triangle" | 120
-  bar           | "Bar"      | 180
+pub table Shape | symmetry: Int {
+  disc          | 1
+  ring          | 1
+  dome          | 360
+  square        | 90
+  triangle      | 120
+  bar           | 180
 }
 
 // How far each cut is from the center, as a percentage of the radius.

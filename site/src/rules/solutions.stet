@@ -99,3 +99,10 @@ pub const horse: List<Runner> = [
   Runner(:dome, 28, :brown, lane: 14, start: 23, speed: -2, tilt: -3),
   Runner(:triangle, 16, :brown, lane: 8, start: 27, speed: 3),
 ]
+
+// The studio opens with this one.
+pub const lotus: List<Runner> = [
+  Runner(:bar, 48, :green, lane: 37, start: 40, speed: -6, spin: -1),
+  Runner(:square, 60, :pink, lane: 24, start: 40, speed: -4, spin: -6, tilt: 3),
+  Runner(:triangle, 36, :yellow, lane: 27, start: 40, speed: -2, spin: -10, tilt: 4),
+]

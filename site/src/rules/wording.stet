@@ -7,6 +7,7 @@ pub fn name_of(runner: Runner, position: Int) -> Text {
 }
 
 pub fn reading(runner: Runner, setting: Setting) -> Text {
+  if not runner.is_affected_by(setting) { return "none" }
   match setting {
     :speed => "{F64(runner.pace()) / F64(row_height)}×"
     :spin if runner.spin == 0 => "none"

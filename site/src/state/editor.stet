@@ -36,6 +36,11 @@ pub helper editor(first_lineup: List<Runner>, on.touch: Runner, on.keep: List<Ru
     settle()
   }
 
+  pub fn replace_runner(next: Runner) {
+    @lineup[@selected] = next
+    on.touch(@runner)
+  }
+
   pub fn replace_lineup(next: List<Runner>, select_position: Int) {
     settle()
     @lineup = next
@@ -51,9 +56,7 @@ pub helper editor(first_lineup: List<Runner>, on.touch: Runner, on.keep: List<Ru
 
   pub fn drag_to(at: Point) {
     moved = (@grip else return).dragged_to(at)
-    if moved == @runner { return }
-    @lineup[@selected] = moved
-    on.touch(@runner)
+    if moved != @runner { replace_runner(moved) }
   }
 
   pub fn cancel_drag() {

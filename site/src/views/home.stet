@@ -22,10 +22,13 @@ pub view Home() {
           "Can you get a jumble of plain shapes to come out as a horse?"
         </p>
       </hgroup>
-      <a class="button primary" href="#{@next.name}">
-        if @next == :saucer { "Start playing" } else { "Carry on: {@next.title}" }
-        <Icon name={icons.arrow_right}/>
-      </a>
+      <div class="row">
+        <a class="button" href="#studio"><Icon name={icons.shapes}/>"Make your own"</a>
+        <a class="button primary" href="#{@next.name}">
+          if @next == :saucer { "Start playing" } else { "Carry on: {@next.title}" }
+          <Icon name={icons.arrow_right}/>
+        </a>
+      </div>
     </header>
     <Demonstration/>
     <h2>"The gallery"</h2>

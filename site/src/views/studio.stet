@@ -1,0 +1,121 @@
+// The screen with no target, on which any shapes can be raced and sent to a friend as a challenge.
+import browser
+import icons { Icon }
+import storage
+import widgets/dialog
+import ./controls { Controls }
+import ./workbench { RaceButton, Workbench }
+import ../rules/codes { challenge_prefix, decode, encode, most_runners }
+import ../rules/runners { Color, Runner, largest_radius, smallest_radius }
+import ../rules/shapes { Shape }
+import ../rules/solutions
+import ../state/editor { editor }
+import ../state/playback { playback }
+
+pub view Studio() {
+  var is_sharing = false
+  live draft = storage.slot("studio", "", on.outside_change: @work.adopt(@saved))
+  live saved: List<Runner> = decode(@draft.value) else solutions.lotus
+  live player = playback()
+  live work = editor(
+    @saved,
+    on.touch: @player.preview_at(value.crossing_tick()),
+    on.keep: @draft.set(encode(value)),
+  )
+
+  <title>"The studio · Photo Finish Portraits"</title>
+  <main>
+    <header class="top-bar">
+      <a class="button ghost" href="#"><Icon name={icons.arrow_left}/>"Gallery"</a>
+      <hgroup>
+        <h1>"The studio"</h1><p>"Make anything you like, from up to {most_runners} shapes."</p>
+      </hgroup>
+      <button on.click={@is_sharing = true}><Icon name={icons.link}/>"Challenge a friend"</button>
+      <RaceButton work={@work} player={@player}/>
+    </header>
+    <Workbench work={@work} player={@player} target={none}><h2>"A photo finish!"</h2></Workbench>
+    <Controls work={@work}><Outfit work={@work}/></Controls>
+    if @is_sharing {
+      <ShareDialog lineup={@work.lineup} on.close={@is_sharing = false}/>
+    }
+  </main>
+}
+
+// What a puzzle fixes and the studio leaves open, which is the shapes, their colors and their
+// sizes.
+view Outfit(work: editor) {
+  fn restyle(runner: Runner) {
+    work.replace_runner(runner)
+    work.settle()
+  }
+
+  fn add() {
+    count = work.lineup.size
+    added = Runner(work.runner.shape, 36, Color.all[count % Color.all.size])
+    work.replace_lineup(work.lineup + [added], count)
+  }
+
+  fn remove() {
+    rest = work.lineup[..work.selected] + work.lineup[work.selected + 1..]
+    work.replace_lineup(rest, max(work.selected - 1, 0))
+  }
+
+  <select
+    aria-label="Shape"
+    value={work.runner.shape}
+    on.change={restyle(Runner { ..work.runner, shape: value })}
+  >
+    for shape in Shape.all { <option value={shape.name}>{shape.name}</option> }
+  </select>
+  <select
+    aria-label="Color"
+    value={work.runner.color}
+    on.change={restyle(Runner { ..work.runner, color: value })}
+  >
+    for color in Color.all { <option value={color.name}>{color.name}</option> }
+  </select>
+  <label class="size">
+    "Size"
+    <input
+      type="range"
+      min={smallest_radius}
+      max={largest_radius}
+      value={work.runner.radius}
+      on.input={work.replace_runner(Runner { ..work.runner, radius: value })}
+      on.change={work.settle()}
+    />
+  </label>
+  <button disabled={work.lineup.size == most_runners} on.click={add()}>
+    <Icon name={icons.plus}/>"Add"
+  </button>
+  <button class="ghost" disabled={work.lineup.size == 1} on.click={remove()}>
+    <Icon name={icons.trash}/>"Remove"
+  </button>
+}
+
+view ShareDialog(lineup: List<Runner>, on.close) {
+  var notice = ""
+  var page_address = "{window.location.origin}{window.location.pathname}"
+  live link = "{@page_address}#{challenge_prefix}{encode(lineup)}"
+
+  action copy_link() {
+    skip if running
+
+    @notice = if await Clipboard.write(@link) { "Copied." } else { "Please copy it by hand." }
+  }
+
+  <dialog.Dialog aria-label="The challenge" on.close={on.close()}>
+    <div class="stack">
+      <h2>"Challenge a friend"</h2>
+      <p>
+        "This link makes your photograph their target. They get your shapes, but have to find the settings."
+      </p>
+      <input aria-label="Link" readonly value={@link}/>
+      <div class="row">
+        <button class="primary" autofocus on.click={copy_link()}>"Copy the link"</button>
+        <button on.click={on.close()}>"Close"</button>
+        <span role="status">{@notice}</span>
+      </div>
+    </div>
+  </dialog.Dialog>
+}
