@@ -46,5 +46,11 @@ canvas.shape { display: block; width: 2.75rem; height: 2.75rem }
 .result .row { justify-content: center }
 .race-button { min-width: 9.5rem }
 
-/* In their usual corner, toasts would cover the sliders. */
-.toasts { --toasts-inset: 7.5rem 1rem auto auto }
+.hint-note { margin-inline-end: 0.5rem; color: var(--primary-text) }
+
+@media (max-width: 44rem) {
+  .top-bar { gap: 0.5rem 0.75rem }
+  .top-bar > .ghost { padding-inline: 0 }
+  .top-bar p { font-size: 0.85rem }
+  .hint-note { order: 1; width: 100% }
+}

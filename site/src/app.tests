@@ -54,3 +54,10 @@ test "a card opens its picture, with the target under the plain shapes" {
   tab.back()
   expect tab.texts(css("h1")) == ["Flying saucer"]
 }
+
+test "every screen fits a phone" {
+  tab = open_tab(each("/", "/#horse", "/#studio"))
+  tab.resize(360, 740)
+  expect not tab.overflows_horizontally(css("html, figcaption"))
+  expect tab.bounding_box(css(".stage .film")).width > 320.0
+}

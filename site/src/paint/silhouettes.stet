@@ -3,35 +3,29 @@ import browser
 import ../rules/camera { columns, rows }
 import ../rules/judge { Silhouette }
 
-// The canvas has this many pixels for each row, so that an outline can be thinner than a row.
-pub const sharpness = 3
-
-pub type Look = filled(color: Literal) | outlined(color: Literal, width: F64)
+pub type Look = filled(color: Literal) | outlined(color: Literal)
 
 // Some marked rows of one column, from `top` to just above `bottom`.
 data Run { column: Int, top: Int, bottom: Int }
 
 pub fn paint(pen: CanvasRenderingContext2D, silhouette: Silhouette, look: Look) {
-  pen.reset_transform()
-  pen.scale(sharpness, sharpness)
   pen.clear_rect(0, 0, columns, rows)
   match look {
     :filled(color) => {
       pen.fill_style = color
       for run in runs(silhouette) { pen.fill_rect(run.column, run.top, 1, run.bottom - run.top) }
     }
-    :outlined(color, width) => {
+    :outlined(color) => {
       pen.fill_style = color
-      paint_outline(pen, runs(silhouette), width)
+      paint_outline(pen, runs(silhouette))
     }
   }
 }
 
-// This paints the silhouette a little too large, and then wipes out the silhouette itself.
-fn paint_outline(pen: CanvasRenderingContext2D, marked: [Run], width: F64) {
+// This paints the silhouette a row too large, and then wipes out the silhouette itself.
+fn paint_outline(pen: CanvasRenderingContext2D, marked: [Run]) {
   for run in marked {
-    (left, top, height) = (F64(run.column), F64(run.top), F64(run.bottom - run.top))
-    pen.fill_rect(left - width, top - width, 1.0 + 2.0 * width, height + 2.0 * width)
+    pen.fill_rect(run.column - 1, run.top - 1, 3, run.bottom - run.top + 2)
   }
 
   for run in marked { pen.clear_rect(run.column, run.top, 1, run.bottom - run.top) }

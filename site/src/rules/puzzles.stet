@@ -3,7 +3,12 @@
 import ./camera { preview }
 import ./codes { decode }
 import ./judge { Score, Silhouette, compare, perfect, silhouette }
-import ./runners { Runner }
+import ./runners { Runner, Setting, rows_per_lane }
+
+// Neighbors get different lanes, so that bars of one color don't run together.
+const dealt_lanes = [13, 35, 7, 41]
+const first_dealt_start = 13
+const dealt_spread = 54
 
 pub fn silhouette_of(lineup: [Runner]) -> Silhouette { silhouette(preview(lineup)) }
 
@@ -18,8 +23,10 @@ pub fn deal(solution: [Runner]) -> List<Runner> {
   List.filled_by(solution.size, position => {
     model = solution[position]
     var runner = Runner(model.shape, model.radius, model.color)
-    runner.set(:lane, if position % 2 == 0 { 13 } else { 35 })
-    runner.set(:start, 13 + position * 54 / max(solution.size - 1, 1))
+    margin = model.radius / rows_per_lane
+    lane = dealt_lanes[position % dealt_lanes.size]
+    runner.set(:lane, lane.clamp(Setting.lane.least + margin, Setting.lane.most - margin))
+    runner.set(:start, first_dealt_start + position * dealt_spread / max(solution.size - 1, 1))
     runner
   })
 }

@@ -58,8 +58,8 @@ pub view Guide(silhouette: Silhouette, look: Look, name: Literal) {
 
   <canvas
     class={name}
-    width={columns * silhouettes.sharpness}
-    height={rows * silhouettes.sharpness}
+    width={columns}
+    height={rows}
     aria-hidden="true"
     on.mount={@pen = element.get_context("2d")}
   ></canvas>

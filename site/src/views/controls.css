@@ -12,3 +12,7 @@
 .slider small { color: var(--muted-foreground); font-size: 0.78rem }
 .reading { color: var(--primary-text); font-variant-numeric: tabular-nums; text-align: end }
 .idle strong, .idle .reading { color: var(--muted-foreground) }
+
+@media (max-width: 44rem) {
+  .slider small { display: none }
+}

@@ -12,7 +12,7 @@ test "each slider sets the selected shape, and no other" {
   expect readings(tab) == "0.35×, 0.75° left, 60° right, 20, tick 35"
   expect tab.is_visible("It crosses at tick 235.") and tab.is_visible("Tick 235")
   tab.click("Shape 4: blue triangle")
-  expect readings(tab) == "1×, none, none, 35, tick 335" and tab.value("Speed") == "0"
+  expect readings(tab) == "1×, none, none, 41, tick 335" and tab.value("Speed") == "0"
 }
 
 test "the preview and the overlap follow the sliders" {

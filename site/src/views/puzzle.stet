@@ -1,7 +1,6 @@
 // The screen on which a target is made.
 import icons { Icon }
 import storage
-import widgets/toasts
 import ./controls { Controls }
 import ./scores { ScoreBar, Verdict }
 import ./workbench { RaceButton, Workbench }
@@ -22,27 +21,27 @@ pub view Puzzle(
   next: Picture?,
   on.raced: List<Runner>,
 ) {
+  var hint_note = ""
   live dealt = deal(solution)
   live draft = storage.slot("draft/{encode(solution)}", "", on.outside_change: @work.adopt(@saved))
   live saved: List<Runner> = restore(@draft.value, solution) else @dealt
   live player = playback(on.finish: on.raced(@work.lineup))
-  live work = editor(
-    @saved,
-    on.touch: @player.preview_at(value.crossing_tick()),
-    on.keep: @draft.set(encode(value)),
-  )
+  live work = editor(@saved, on.touch: look_at(value), on.keep: @draft.set(encode(value)))
   live target = silhouette_of(solution)
   live score = compare(silhouette_of(@work.lineup), @target).score()
+
+  fn look_at(runner: Runner) {
+    @player.preview_at(runner.crossing_tick())
+    @hint_note = ""
+  }
 
   fn give_hint() {
     hint = hint_for(@work.lineup, solution, @work.selected) else return
     @work.select(hint.position)
     @work.nudge(hint.setting, hint.notch - @work.runner.get(hint.setting))
     runner = @work.runner
-    toasts.show(
-      "The {runner.shape.name}'s {hint.setting.name} is now {reading(runner, hint.setting)}.",
-      duration: 3s,
-    )
+    @hint_note =
+      "The {runner.shape.name}'s {hint.setting.name} is now {reading(runner, hint.setting)}."
   }
 
   <title>"{title} · Photo Finish Portraits"</title>
@@ -57,6 +56,7 @@ pub view Puzzle(
       <Verdict score={@score} next={next}/>
     </Workbench>
     <Controls work={@work}>
+      <small class="hint-note" role="status">{@hint_note}</small>
       <button disabled={@score == perfect} on.click={give_hint()}>
         <Icon name={icons.lightbulb}/>"Hint"
       </button>

@@ -54,8 +54,14 @@ figcaption strong { color: var(--foreground) }
   margin: 0;
   border: 0;
   border-radius: 0;
-  background: var(--slit);
+  background: var(--primary);
   clip-path: polygon(50% 0, 100% 45%, 100% 100%, 0 100%, 0 45%);
 }
 
-.ruler input::-moz-range-thumb { width: 16px; height: 16px; border: 0; background: var(--slit) }
+.ruler input::-moz-range-thumb { width: 16px; height: 16px; border: 0; background: var(--primary) }
+
+/* On a phone the two are stacked, and the sliders come between them until a race is run. */
+@media (max-width: 44rem) {
+  .stage { display: contents }
+  .adjusting figure:last-child { order: 1 }
+}

@@ -15,7 +15,7 @@ pub view Stage(
   announcement: view(),
   children: view(),
 ) {
-  <div class="stage">
+  <div class="stage" class.adjusting={selected is not none}>
     <figure>
       <figcaption><strong>"The photograph"</strong><span>{caption}</span></figcaption>
       <div class="paper">

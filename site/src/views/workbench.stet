@@ -53,9 +53,9 @@ view Preview(work: editor, target: Silhouette?) {
   }
   <Film photo={@photo} lineup={work.lineup} label="The preview"/>
   if target is some(wanted) {
-    <Guide silhouette={wanted} look={:outlined("#a39a88", 0.67)} name="target-edge"/>
+    <Guide silhouette={wanted} look={:outlined("#b3ab9c")} name="target-edge"/>
   }
-  <Guide silhouette={@selection} look={:outlined("#ffffff", 1.0)} name="selection"/>
+  <Guide silhouette={@selection} look={:outlined("#ffffff")} name="selection"/>
   <DragSurface work={work} photo={@photo}/>
 }
 
