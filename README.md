@@ -17,7 +17,7 @@ It's written in Stet. Stet's pages are experimental, and this one has only been 
 - **Run the race** to watch the photograph develop and have it judged. An overlap of 70% wins bronze, 85% silver and 95% gold. Once you have a medal, your best photograph hangs in the gallery.
 - **Make your own** opens the studio, where you can race up to twelve shapes and send the picture to a friend as a challenge.
 
-Work is kept in the browser, and a raced photograph can be saved as a PNG.
+Work is kept in the browser, and a raced photograph can be saved as a PNG. Press ? for the keys.
 
 ## Its rules
 
@@ -47,4 +47,4 @@ Work is kept in the browser, and a raced photograph can be saved as a PNG.
 
 In site/src, rules/ has the plain functions and their claims, state/ has the editor, the playback and the records, paint/ draws on canvases, and views/ has the screens.
 
-It uses Stet's look, icons, dialog, toasts and undo. It leaves out extra/zoomable and extra/panes, since the photograph and the track have to stay at one scale for their rows to line up, and extra/sortable, since the order of the shapes can't change a score. A hint's note is beside its button and not in a toast, because toasts covered the track.
+It uses Stet's look, icons, dialog, shortcuts, toasts and undo. It leaves out extra/zoomable and extra/panes, since the photograph and the track have to stay at one scale for their rows to line up, and extra/sortable, since the order of the shapes can't change a score. A hint's note is beside its button and not in a toast, because toasts covered the track.

@@ -8,8 +8,16 @@
   --slit: #ff5a4d;
 }
 
-.page { max-width: 76rem; margin: 0 auto; padding: 1rem clamp(0.75rem, 3vw, 2rem) }
-.page main { display: grid; grid-template-columns: minmax(0, 1fr); gap: 0.9rem }
+main {
+  display: grid;
+  grid-template-columns: minmax(0, 1fr);
+  gap: 0.9rem;
+
+  /* The stage is as large as the window's height allows, with the sliders still in sight. */
+  max-width: clamp(62rem, 275vh - 53rem, 100rem);
+  margin: 0 auto;
+  padding: 1rem clamp(0.75rem, 3vw, 2rem);
+}
 
 /* A photograph is a sheet of paper, with canvases laid over it. */
 .paper { position: relative; aspect-ratio: 400 / 240; overflow: hidden; border-radius: 4px; background: var(--paper) }
@@ -20,7 +28,7 @@ canvas.track { display: block; width: 100%; height: auto; border-radius: 4px }
 .paper .corner { position: absolute; top: 0.5rem; right: 0.5rem; background: var(--card) }
 
 .top-bar { display: flex; flex-wrap: wrap; align-items: center; gap: 0.5rem 1.25rem }
-.top-bar hgroup { flex: 1 1 13rem }
+.top-bar hgroup { flex: 1 1 11rem }
 .top-bar h1 { font-size: 1.7rem }
 .top-bar p { margin: 0 }
 

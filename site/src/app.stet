@@ -15,10 +15,8 @@ task scroll_to_top {
 }
 
 view Page() {
-  <div class="page dark">
-    <Screen key={router.fragment()} fragment={router.fragment()}/>
-    <toasts.ToastList/>
-  </div>
+  <Screen key={router.fragment()} fragment={router.fragment()}/>
+  <toasts.ToastList/>
 }
 
 view Screen(fragment: Str) {

@@ -2,8 +2,9 @@
 import icons { Icon }
 import storage
 import ./controls { Controls }
+import ./frame { Frame }
 import ./scores { ScoreBar, Verdict }
-import ./workbench { RaceButton, Workbench }
+import ./workbench { Workbench }
 import ../rules/codes { encode }
 import ../rules/hints { hint_for }
 import ../rules/judge { compare, perfect }
@@ -44,14 +45,8 @@ pub view Puzzle(
       "The {runner.shape.name}'s {hint.setting.name} is now {reading(runner, hint.setting)}."
   }
 
-  <title>"{title} · Photo Finish Portraits"</title>
-  <main>
-    <header class="top-bar">
-      <a class="button ghost" href="#"><Icon name={icons.arrow_left}/>"Gallery"</a>
-      <hgroup><h1>{title}</h1><p>{tip}</p></hgroup>
-      <ScoreBar score={@score}/>
-      <RaceButton work={@work} player={@player}/>
-    </header>
+  <Frame title={title} tip={tip} work={@work} player={@player}>
+    view beside_title() { <ScoreBar score={@score}/> }
     <Workbench work={@work} player={@player} target={@target}>
       <Verdict score={@score} next={next}/>
     </Workbench>
@@ -68,5 +63,5 @@ pub view Puzzle(
         <Icon name={icons.rotate_ccw}/>"Reset"
       </button>
     </Controls>
-  </main>
+  </Frame>
 }

@@ -4,7 +4,8 @@ import icons { Icon }
 import storage
 import widgets/dialog
 import ./controls { Controls }
-import ./workbench { RaceButton, Workbench }
+import ./frame { Frame }
+import ./workbench { Workbench }
 import ../rules/codes { challenge_prefix, decode, encode, most_runners }
 import ../rules/runners { Color, Runner, largest_radius, smallest_radius }
 import ../rules/shapes { Shape }
@@ -23,22 +24,21 @@ pub view Studio() {
     on.keep: @draft.set(encode(value)),
   )
 
-  <title>"The studio · Photo Finish Portraits"</title>
-  <main>
-    <header class="top-bar">
-      <a class="button ghost" href="#"><Icon name={icons.arrow_left}/>"Gallery"</a>
-      <hgroup>
-        <h1>"The studio"</h1><p>"Make anything you like, from up to {most_runners} shapes."</p>
-      </hgroup>
+  <Frame
+    title="The studio"
+    tip="Make anything you like, from up to {most_runners} shapes."
+    work={@work}
+    player={@player}
+  >
+    view beside_title() {
       <button on.click={@is_sharing = true}><Icon name={icons.link}/>"Challenge a friend"</button>
-      <RaceButton work={@work} player={@player}/>
-    </header>
+    }
     <Workbench work={@work} player={@player} target={none}><h2>"A photo finish!"</h2></Workbench>
     <Controls work={@work}><Outfit work={@work}/></Controls>
     if @is_sharing {
       <ShareDialog lineup={@work.lineup} on.close={@is_sharing = false}/>
     }
-  </main>
+  </Frame>
 }
 
 // What a puzzle fixes and the studio leaves open, which is the shapes, their colors and their

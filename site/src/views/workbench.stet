@@ -70,18 +70,3 @@ view Result(race: Race, on.close, children: view()) {
     </div>
   </div>
 }
-
-pub view RaceButton(work: editor, player: playback) {
-  <button class="primary race-button" on.click={player.toggle(work.lineup)}>
-    <Icon name={if player.is_running { icons.pause } else { icons.play }}/>
-    if player.is_running {
-      "Pause"
-    } else if player.is_finished {
-      "Race again"
-    } else if player.race is none {
-      "Run the race"
-    } else {
-      "Resume"
-    }
-  </button>
-}
