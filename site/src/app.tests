@@ -61,3 +61,10 @@ test "every screen fits a phone" {
   expect not tab.overflows_horizontally(css("html, figcaption"))
   expect tab.bounding_box(css(".stage .film")).width > 320.0
 }
+
+test "random use never breaks a screen" {
+  set_time_limit(120s)
+  tab = open_tab(each("/#teapot", "/#studio"))
+  tab.set_frame_rate(4)
+  tab.run_random_steps(60)
+}

@@ -66,3 +66,11 @@ test "a hint sets one slider and says so, until there's nothing left to set" {
   tab.click("Undo")
   expect readings(tab) == "1×, none, none, 13, tick 200"
 }
+
+test "each slider reaches both ends of its setting" {
+  tab = open_tab("/#saucer")
+  for setting in Setting.all { tab.press_in(setting.label, "home") }
+  expect readings(tab) == "0.3×, 6° left, 180° left, 1, tick 0"
+  for setting in Setting.all { tab.press_in(setting.label, "end") }
+  expect readings(tab) == "4×, 6° right, 180° right, 47, tick 395"
+}
