@@ -68,3 +68,13 @@ test "random use never breaks a screen" {
   tab.set_frame_rate(4)
   tab.run_random_steps(60)
 }
+
+test "the cursor and the ruler's numbers stand at their ticks' columns" {
+  tab = open_tab("/#saucer")
+  tab.type("Tick", "300")
+  paper = tab.bounding_box(css(".paper"))
+  column = paper.x + paper.width * 100.5 / 400.0
+  mark = tab.bounding_box(css(".ruler span", text: "300"))
+  expect (tab.bounding_box(css(".cursor")).x - column).abs() < 0.5
+  expect (mark.x + mark.width / 2.0 - column).abs() < 0.5
+}

@@ -41,3 +41,17 @@ test "saved work that's damaged, or has the wrong shapes, is ignored" {
   tab.click("Start playing")
   expect readings(tab) == "1×, none, none, 13, tick 65"
 }
+
+test "the gallery hangs the player's own photograph, and not the target" {
+  tab = open_tab("/#saucer")
+  make_saucer(tab)
+  slide(tab, "Speed", -6)
+  run_race(tab)
+  tab.click("Gallery")
+
+  // At 0.35 rows a tick the disc ends at column 303, where the target's goes on to 320.
+  card = css(".gallery .film")
+  scale = tab.bounding_box(card).width / 400.0
+  expect [298.0, 310.0].map(column => tab.color_at(card, column * scale, 140.0 * scale).a)
+    == [255, 0]
+}
