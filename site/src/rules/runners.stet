@@ -142,6 +142,19 @@ pub fn Runner.covers(self, pose: Pose, row: Int) -> Bool {
 
 pub fn Runner.is_near_slit(self, pose: Pose) -> Bool { pose.past_slit.abs() < @radius * row_height }
 
+// A runner stands still until its start, and then goes and turns by the same amount at each tick.
+// Whatever its speed and spin, it crosses at the tick that the page gives, and at its tilt.
+pub proof fn runs_steadily(runner: Runner, tick: i32) {
+  spec (now, next) = (runner.pose(tick), runner.pose(Int(tick) + 1))
+  claim if tick < runner.start_tick() {
+    next == now
+  } else {
+    next.past_slit == now.past_slit + runner.pace() and next.angle == now.angle + runner.turn()
+  }
+  claim (now.past_slit == 0) == (tick == runner.crossing_tick())
+  claim if now.past_slit == 0 { now.angle == runner.tilt * degrees_per_tilt * degree }
+}
+
 // A runner that stood on the slit while it waited would streak across the photograph.
 pub proof fn waits_clear_of_slit(runner: Runner, tick: Int, row: u16) {
   claim if tick <= runner.start_tick() { not runner.covers(runner.pose(tick), row) }

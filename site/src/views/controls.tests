@@ -1,4 +1,4 @@
-import test_tabs { open_tab }
+import test_tabs { BrowserTab, css, open_tab }
 import ../looking { make_saucer, overlap, photo_at, readings, slide }
 
 with test_tabs
@@ -73,4 +73,34 @@ test "each slider reaches both ends of its setting" {
   expect readings(tab) == "0.3×, 6° left, 180° left, 1, tick 0"
   for setting in Setting.all { tab.press_in(setting.label, "end") }
   expect readings(tab) == "4×, 6° right, 180° right, 47, tick 395"
+}
+
+// The readings of one slider, as the arrow key takes it from its lowest notch to its highest.
+fn each_reading(tab: BrowserTab, setting: Setting) -> List<Text> {
+  var found = List<Text>()
+  tab.press_in(setting.label, "home")
+  for _ in setting.least..=setting.most {
+    found.push(tab.texts(css(".reading"))[Int(setting)])
+    tab.press("right")
+  }
+
+  found
+}
+
+test "each slider stops at every notch, and reads what the notch is worth" {
+  set_time_limit(120s)
+  tab = open_tab("/#saucer")
+  expect each_reading(tab, :speed).join(" ")
+    == "0.3× 0.35× 0.4× 0.5× 0.6× 0.7× 0.8× 1× 1.25× 1.5× 2× 2.5× 3× 4×"
+
+  spins = "0.25 0.5 0.75 1 1.25 1.5 2 2.5 3 4 5 6".words().list().map(word => "{word}°")
+  expect each_reading(tab, :spin) == both_ways(spins)
+  expect each_reading(tab, :tilt) == both_ways(List.filled_by(12, step => "{15 + step * 15}°"))
+  expect each_reading(tab, :lane) == List.filled_by(47, step => "{1 + step}")
+  expect each_reading(tab, :start) == List.filled_by(80, step => "tick {step * 5}")
+}
+
+fn both_ways(angles: [Text]) -> List<Text> {
+  left = angles.reversed().map(angle => "{angle} left")
+  left + ["none"] + angles.map(angle => "{angle} right")
 }
