@@ -15,11 +15,11 @@ pub fn silhouette(photo: Photo) -> Silhouette {
 }
 
 // How many points are marked in both pictures, only in the target, and only in the photograph.
-pub data Overlap { shared: Size, missed: Size, spilled: Size }
+data Overlap { shared: Size, missed: Size, spilled: Size }
 
 spec fn points() -> [Int] { range_list(0, columns * rows) }
 
-pub fn compare(photo: Silhouette, target: Silhouette) -> Overlap {
+fn compare(photo: Silhouette, target: Silhouette) -> Overlap {
   claim result.shared == points().count(point => photo[point] and target[point])
   claim result.missed == points().count(point => target[point] and not photo[point])
   claim result.spilled == points().count(point => photo[point] and not target[point])
@@ -43,7 +43,7 @@ pub const perfect = 1000
 pub type Score = Int where 0 <= it <= perfect
 
 // What the pictures share, out of all that either covers, rounded down.
-pub fn Overlap.score(self) -> Score {
+fn Overlap.score(self) -> Score {
   spec whole = @shared + @missed + @spilled
   claim if whole > 0 { result * whole <= @shared * perfect < (result + 1) * whole }
   claim (result == perfect) == (@missed == 0 and @spilled == 0)
@@ -52,9 +52,21 @@ pub fn Overlap.score(self) -> Score {
   if wrong == 0 { perfect } else { Int(@shared) * perfect / (@shared + wrong) }
 }
 
-// Rounding never awards 100% to a near miss, and an exact copy never gets less.
-pub proof fn only_a_match_is_perfect(photo: Silhouette, target: Silhouette) {
-  claim (compare(photo, target).score() == perfect) == (photo == target)
+// Whether `score` is the area that both silhouettes cover, out of the area that either does.
+pub spec fn is_overlap(score: Int, made: Silhouette, target: Silhouette) -> Bool {
+  both = points().count(point => made[point] and target[point])
+  either = points().count(point => made[point] or target[point])
+  if either > 0 { score * either <= both * perfect < (score + 1) * either }
+}
+
+// The counting is private, so every score on the page comes from here.
+pub fn score_photo(photo: Photo, target: Silhouette) -> Score {
+  claim is_overlap(result, silhouette(photo), target)
+
+  // Rounding never awards 100% to a near miss, and an exact copy never gets less.
+  claim (result == perfect) == (silhouette(photo) == target)
+
+  compare(silhouette(photo), target).score()
 }
 
 pub table Medal | label: Str | least: Score {

@@ -27,3 +27,8 @@ test "each medal starts exactly at its mark" {
   expect medal_for(849) == :bronze and medal_for(850) == :silver
   expect medal_for(949) == :silver and medal_for(950) == :gold
 }
+
+test "a photograph's score counts both its own area and the target's" {
+  photo = List.filled_by(columns, column => List.filled(rows, if column < 30 { 0 } else { nobody }))
+  expect score_photo(photo, band(10, 70)) == 285
+}

@@ -1,8 +1,8 @@
 // A target is always the photograph of some lineup, and the player gets that lineup's shapes. That
 // is why every target can be made.
-import ./camera { preview }
+import ./camera { columns, first_tick, preview, rows }
 import ./codes { decode }
-import ./judge { Score, Silhouette, compare, perfect, silhouette }
+import ./judge { Score, Silhouette, is_overlap, perfect, score_photo, silhouette }
 import ./runners { Runner, Setting, rows_per_lane }
 
 // Neighbors get different lanes, so that bars of one color don't run together.
@@ -10,10 +10,42 @@ const dealt_lanes = [13, 35, 7, 41]
 const first_dealt_start = 13
 const dealt_spread = 54
 
-pub fn silhouette_of(lineup: [Runner]) -> Silhouette { silhouette(preview(lineup)) }
+// Whether the runner is over the slit at one of a silhouette's points.
+spec fn marks(runner: Runner, point: Int) -> Bool {
+  runner.covers(runner.pose(first_tick + point / rows), point % rows)
+}
+
+pub fn silhouette_of(lineup: [Runner]) -> Silhouette {
+  claim every point in 0..columns * rows {
+    result[point] == any runner in lineup { marks(runner, point) }
+  }
+
+  silhouette(preview(lineup))
+}
 
 pub fn score_of(lineup: [Runner], solution: [Runner]) -> Score {
-  compare(silhouette_of(lineup), silhouette_of(solution)).score()
+  claim is_overlap(result, silhouette_of(lineup), silhouette_of(solution))
+  claim (result == perfect) == (silhouette_of(lineup) == silhouette_of(solution))
+
+  score_photo(preview(lineup), silhouette_of(solution))
+}
+
+// Whether each runner has a twin among the others, in any color.
+spec fn has_twins(lineup: [Runner], others: [Runner]) -> Bool {
+  every runner in lineup {
+    any other in others { runner == Runner { ..other, color: runner.color } }
+  }
+}
+
+// Nobody gains or loses by how a silhouette was made, such as by its colors or which is in front.
+pub proof fn only_silhouettes_count(lineup: [Runner], other: [Runner], solution: [Runner]) {
+  claim if silhouette_of(lineup) == silhouette_of(other) {
+    score_of(lineup, solution) == score_of(other, solution)
+  }
+
+  claim if has_twins(lineup, other) and has_twins(other, lineup) {
+    silhouette_of(lineup) == silhouette_of(other)
+  }
 }
 
 // The solution's shapes with none of its settings, spread along the top and the bottom in turn.
@@ -67,7 +99,5 @@ spec fn set_like(runner: Runner, model: Runner) -> Runner {
 pub proof fn can_be_made(solution: [Runner], lineup: [Runner]) {
   require has_same_shapes(lineup, solution)
   claim every position, model in solution { set_like(lineup[position], model) == model }
-  claim compare(silhouette_of(solution), silhouette_of(solution)).score() == perfect
-
-  judge.only_a_match_is_perfect(silhouette_of(solution), silhouette_of(solution))
+  claim score_of(solution, solution) == perfect
 }

@@ -151,6 +151,7 @@ pub proof fn runs_steadily(runner: Runner, tick: i32) {
   } else {
     next.past_slit == now.past_slit + runner.pace() and next.angle == now.angle + runner.turn()
   }
+
   claim (now.past_slit == 0) == (tick == runner.crossing_tick())
   claim if now.past_slit == 0 { now.angle == runner.tilt * degrees_per_tilt * degree }
 }

@@ -5,9 +5,10 @@ import ./controls { Controls }
 import ./frame { Frame }
 import ./scores { ScoreBar, Verdict }
 import ./workbench { Workbench }
+import ../rules/camera { preview }
 import ../rules/codes { encode }
 import ../rules/hints { hint_for }
-import ../rules/judge { compare, perfect }
+import ../rules/judge { perfect, score_photo }
 import ../rules/pictures { Picture }
 import ../rules/puzzles { deal, restore, silhouette_of }
 import ../rules/runners { Runner }
@@ -29,7 +30,7 @@ pub view Puzzle(
   live player = playback(on.finish: on.raced(@work.lineup))
   live work = editor(@saved, on.touch: look_at(value), on.keep: @draft.set(encode(value)))
   live target = silhouette_of(solution)
-  live score = compare(silhouette_of(@work.lineup), @target).score()
+  live score = score_photo(preview(@work.lineup), @target)
 
   fn look_at(runner: Runner) {
     @player.preview_at(runner.crossing_tick())
