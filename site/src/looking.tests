@@ -1,6 +1,6 @@
 // Helpers with which page tests read the canvases back.
 import test_tabs { BrowserTab, TestColor, css, wait }
-import ./rules/runners { Color }
+import ./rules/runners { Color, Runner, Setting }
 
 // The name of the photograph's color at a tick and a row, or "blank".
 pub fn photo_at(tab: BrowserTab, tick: Int, row: Int) -> Text {
@@ -45,4 +45,14 @@ pub fn run_race(tab: BrowserTab) {
   tab.set_frame_rate(4)
   tab.click("Run the race")
   wait(8s)
+}
+
+// Puts each shape's sliders where the model has them, apart from those that the page disables.
+pub fn set_like(tab: BrowserTab, model: [Runner]) {
+  for position, runner in model {
+    tab.click(css(".shapes button:nth-child({position + 1})"))
+    for setting in Setting.all {
+      if tab.is_enabled(setting.label) { slide(tab, setting.label, runner.get(setting)) }
+    }
+  }
 }

@@ -69,3 +69,18 @@ pub proof fn misses_and_invents_nothing(lineup: [Runner], column: Int, row: Int)
   claim (preview(lineup)[column][row] != nobody)
     == any runner in lineup { runner.covers(runner.pose(first_tick + column), row) }
 }
+
+// Whether two runners cover the same rows of the slit at each tick that's photographed.
+spec fn has_same_image(runner: Runner, other: Runner) -> Bool {
+  every tick in first_tick..last_tick + 1 {
+    every row in 0..rows {
+      runner.covers(runner.pose(tick), row) == other.covers(other.pose(tick), row)
+    }
+  }
+}
+
+pub proof fn depends_only_on_images(lineup: [Runner], other: [Runner]) {
+  require lineup.size == other.size
+  require every position, runner in lineup { has_same_image(runner, other[position]) }
+  claim preview(lineup) == preview(other)
+}

@@ -2,6 +2,8 @@ import ./camera
 import ./judge { perfect }
 import ./pictures { Picture, solution }
 import ./puzzles { deal, score_of }
+import ./runners { Tilt }
+import ./shapes { Shape }
 
 fn follow_hints(take lineup: List<Runner>, model: [Runner]) -> List<Runner> {
   for _ in 0..lineup.size * Setting.all.size {
@@ -36,4 +38,29 @@ test "twins may swap places, and a square may be turned by a right angle" {
     == Hint { position: 1, setting: :start, notch: 30 }
   expect hint_for([right, right], [left, right], 1)
     == Hint { position: 0, setting: :start, notch: 30 }
+}
+
+// With so few places, twins often stand in each other's, or in the same one.
+data Place { is_early: Bool, is_high: Bool, tilt: Tilt }
+
+fn triplets(shape: Shape, places: [Place]) -> List<Runner> {
+  places.map(place => Runner {
+    shape,
+    radius: 30,
+    color: :red,
+    lane: if place.is_high { 10 } else { 30 },
+    start: if place.is_early { 20 } else { 50 },
+    spin: 3,
+    tilt: place.tilt,
+  })
+}
+
+test "hints finish the picture from wherever twins have got to" (
+  shape: Shape,
+  wanted: [Place; 3],
+  reached: [Place; 3],
+) {
+  model = triplets(shape, wanted)
+  made = follow_hints(triplets(shape, reached), model)
+  expect score_of(made, model) == perfect and hint_for(made, model, 0) is none
 }

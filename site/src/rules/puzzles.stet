@@ -84,20 +84,43 @@ pub fn is_same_shape(a: Runner, b: Runner) -> Bool {
   a.shape == b.shape and a.radius == b.radius and a.color == b.color
 }
 
-// The runner after each of its five sliders has been moved to where the model has it.
-spec fn set_like(runner: Runner, model: Runner) -> Runner {
+spec fn with_notch(runner: Runner, setting: Setting, notch: Int) -> Runner {
   var moved = runner
-  moved.set(:speed, model.speed)
-  moved.set(:spin, model.spin)
-  moved.set(:tilt, model.tilt)
-  moved.set(:lane, model.lane)
-  moved.set(:start, model.start)
+  moved.set(setting, notch)
   moved
 }
 
-// From the deal, or wherever the player has got to since, the sliders can reach a perfect score.
+// The page disables a slider that doesn't affect the runner.
+spec fn slid(runner: Runner, setting: Setting, notch: Int) -> Runner {
+  if runner.is_affected_by(setting) { with_notch(runner, setting, notch) } else { runner }
+}
+
+spec fn set_like(runner: Runner, model: Runner) -> Runner {
+  var moved = slid(runner, :speed, model.speed)
+  moved = slid(moved, :spin, model.spin)
+  moved = slid(moved, :tilt, model.tilt)
+  moved = slid(moved, :lane, model.lane)
+  slid(moved, :start, model.start)
+}
+
+// Start from the deal, or from wherever the player has got to since, and move each slider that the
+// page offers to where the solution has it. The lineup that's reached has the target's photograph.
 pub proof fn can_be_made(solution: [Runner], lineup: [Runner]) {
   require has_same_shapes(lineup, solution)
-  claim every position, model in solution { set_like(lineup[position], model) == model }
-  claim score_of(solution, solution) == perfect
+
+  spec reached = range_list(0, lineup.size).map(at => set_like(lineup[at], solution[at]))
+  claim preview(reached) == preview(solution)
+  claim score_of(reached, solution) == perfect
+
+  camera.depends_only_on_images(reached, solution)
+}
+
+// A slider that the page withholds couldn't have changed the photograph.
+pub proof fn withholds_nothing(lineup: [Runner], position: Int, setting: Setting, notch: Int) {
+  require 0 <= position < lineup.size and not lineup[position].is_affected_by(setting)
+
+  spec changed = lineup.with_item_at(position, with_notch(lineup[position], setting, notch))
+  claim preview(changed) == preview(lineup)
+
+  camera.depends_only_on_images(changed, lineup)
 }

@@ -10,7 +10,7 @@ import ../rules/codes { encode }
 import ../rules/hints { hint_for }
 import ../rules/judge { perfect, score_photo }
 import ../rules/pictures { Picture }
-import ../rules/puzzles { deal, restore, silhouette_of }
+import ../rules/puzzles { deal, has_same_shapes, restore, silhouette_of }
 import ../rules/runners { Runner }
 import ../rules/wording { reading }
 import ../state/editor { editor }
@@ -31,6 +31,9 @@ pub view Puzzle(
   live work = editor(@saved, on.touch: look_at(value), on.keep: @draft.set(encode(value)))
   live target = silhouette_of(solution)
   live score = score_photo(preview(@work.lineup), @target)
+
+  // This is what `can_be_made` starts from.
+  tested claim has_same_shapes(@work.lineup, solution)
 
   fn look_at(runner: Runner) {
     @player.preview_at(runner.crossing_tick())
