@@ -11,17 +11,43 @@ pub const challenge_prefix = "challenge/"
 const digits = "0123456789abcdefghijklmnopqrstuvwxyzABCDEFGHIJKLMNOPQRSTUVWXYZ"
 const digits_per_runner = 9
 
+spec fn spells(written: [u8], runner: Runner) -> Bool {
+  written.size == digits_per_runner
+    and every place in 0..digits_per_runner { written[place] == digits[numbers_of(runner)[place]] }
+}
+
+spec fn is_code_of(code: [u8], lineup: [Runner]) -> Bool {
+  code.size == lineup.size * digits_per_runner
+    and every position, runner in lineup { spells(part_of(code, position), runner) }
+}
+
+fn part_of(code: [u8], position: Int) -> [u8] {
+  code[position * digits_per_runner..(position + 1) * digits_per_runner]
+}
+
 pub fn encode(lineup: [Runner]) -> Text {
+  claim is_code_of(result.bytes, lineup)
+
   var code = ""
-  for runner in lineup {
-    for number in numbers_of(runner) { code.add(digits[number..number + 1]) }
+  for position, runner in lineup {
+    invariant is_code_of(code.bytes, lineup[..position])
+
+    code.add(encode_runner(runner))
   }
 
   code
 }
 
+fn encode_runner(runner: Runner) -> Text {
+  claim spells(result.bytes, runner)
+
+  var written = ""
+  for number in numbers_of(runner) { written.push(digits[number]) }
+  written
+}
+
 // There are more starts than digits, so a start is written as its tens and its ones.
-fn numbers_of(runner: Runner) -> List<Int> {
+fn numbers_of(runner: Runner) -> [Int; digits_per_runner] {
   [
     Int(runner.shape), runner.radius, Int(runner.color), runner.lane,
     runner.start / 10, runner.start % 10,
@@ -31,26 +57,51 @@ fn numbers_of(runner: Runner) -> List<Int> {
   ]
 }
 
-// This is none unless the whole code is a lineup that the studio could have made.
+// This is none unless the whole code is one that the studio could have written.
 pub fn decode(code: Str) -> List<Runner>? {
-  claim if result is some(lineup) { 1 <= lineup.size <= most_runners }
+  claim every lineup: List<Runner> {
+    (result == lineup) == (1 <= lineup.size <= most_runners and is_code_of(code.bytes, lineup))
+  }
 
+  count = code.size / digits_per_runner
+  if code.size % digits_per_runner != 0 or not 1 <= count <= most_runners { return none }
   var found = List<Runner>()
-  for written in code.bytes.chunks(digits_per_runner) { found.push(try decode_runner(written)) }
-  if 1 <= found.size <= most_runners { found } else { none }
+  for position in 0..count {
+    invariant found.size == position
+    invariant every at, runner in found { decode_runner(part_of(code.bytes, at)) == runner }
+
+    found.push(try decode_runner(part_of(code.bytes, position)))
+  }
+
+  found
 }
 
 fn decode_runner(written: [u8]) -> Runner? {
-  numbers = written.filter_map(digit => digits.bytes.find(digit))
-  [shape, radius, color, lane, tens, ones, speed, spin, tilt] = numbers else return none
+  require written.size == digits_per_runner
+  claim every runner: Runner { (result == runner) == spells(written, runner) }
+
+  [shape, radius, color, lane, tens, ones, speed, spin, tilt] = written else return none
+  if try value_of(ones) >= 10 { return none }
   Runner {
-    shape: try Shape.all.get(shape),
-    radius: try Radius.of(radius),
-    color: try Color.all.get(color),
-    lane: try Lane.of(lane),
-    start: try Start.of(tens * 10 + ones),
-    speed: try Speed.of(speed + Setting.speed.least),
-    spin: try Spin.of(spin + Setting.spin.least),
-    tilt: try Tilt.of(tilt + Setting.tilt.least),
+    shape: try Shape.all.get(try value_of(shape)),
+    radius: try Radius.of(try value_of(radius)),
+    color: try Color.all.get(try value_of(color)),
+    lane: try Lane.of(try value_of(lane)),
+    start: try Start.of(try value_of(tens) * 10 + try value_of(ones)),
+    speed: try Speed.of(try value_of(speed) + Setting.speed.least),
+    spin: try Spin.of(try value_of(spin) + Setting.spin.least),
+    tilt: try Tilt.of(try value_of(tilt) + Setting.tilt.least),
   }
+}
+
+fn value_of(digit: u8) -> Int? {
+  claim every value in 0..digits.size { (result == value) == (digits[value] == digit) }
+
+  digits.bytes.find(digit)
+}
+
+// A friend's link, or saved work, gives back the very lineup that it was made from.
+pub proof fn reads_back(lineup: [Runner]) {
+  require 1 <= lineup.size <= most_runners
+  claim decode(encode(lineup)) == some(lineup)
 }

@@ -65,7 +65,8 @@ pub fn deal(solution: [Runner]) -> List<Runner> {
 
 // A saved attempt is no use if it's damaged, or was made with other shapes.
 pub fn restore(code: Str, solution: [Runner]) -> List<Runner>? {
-  claim if result is some(lineup) { has_same_shapes(lineup, solution) }
+  claim if result is some(lineup) { has_same_shapes(lineup, solution) and decode(code) == lineup }
+  claim if decode(code) is some(lineup) and has_same_shapes(lineup, solution) { result == lineup }
 
   saved = try decode(code)
   if has_same_shapes(saved, solution) { saved } else { none }

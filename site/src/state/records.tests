@@ -55,3 +55,16 @@ test "the gallery hangs the player's own photograph, and not the target" {
   expect [298.0, 310.0].map(column => tab.color_at(card, column * scale, 140.0 * scale).a)
     == [255, 0]
 }
+
+test "what the first version saved is still read" {
+  tab = open_blank_tab()
+  tab.store(:local, "best", `{"codes":{"saucer":"2U6o407cc0A8s400cc"}}`)
+  tab.store(:local, "draft/2U6o407cc0A8s400cc", `"2U69173g90A8s400cc"`)
+  tab.store(:local, "studio", `"5A2a790da"`)
+  tab.visit("/")
+  expect tab.texts(css(".won")) == ["Gold, 100%"]
+  tab.visit("/#saucer")
+  expect readings(tab) == "0.5×, 1° right, 45° left, 9, tick 85"
+  tab.visit("/#studio")
+  expect readings(tab) == "0.3×, 0.25° right, 30° left, 10, tick 395"
+}

@@ -24,6 +24,9 @@ pub view Studio() {
     on.keep: @draft.set(encode(value)),
   )
 
+  // A code can't be read back unless this holds.
+  tested claim 1 <= @work.lineup.size <= most_runners
+
   <Frame
     title="The studio"
     tip="Make anything you like, from up to {most_runners} shapes."

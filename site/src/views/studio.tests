@@ -1,5 +1,5 @@
-import test_tabs { css, open_tab, role }
-import ../looking { overlap, photo_at, readings, slide }
+import test_tabs { css, open_blank_tab, open_tab, role }
+import ../looking { overlap, photo_at, readings, set_like, slide }
 
 with test_tabs
 
@@ -53,4 +53,31 @@ test "a friend gets the picture and its shapes, but not its settings" {
 test "a damaged link says so" {
   tab = open_tab("/#challenge/5A2a79")
   expect tab.has_text(role(:alert), "damaged") and tab.is_visible("Start playing")
+}
+
+test "a link that was sent by the first version opens the same picture" {
+  tab = open_tab("/#challenge/1E3q567cc5Q6t225ag")
+  set_like(tab, [
+    Runner(:ring, 40, :orange, lane: 26, start: 56),
+    Runner(:bar, 52, :teal, lane: 29, start: 22, speed: -2, spin: -2, tilt: 4),
+  ])
+
+  expect tab.is_visible("Shape 1: orange ring") and tab.is_visible("Shape 2: teal bar")
+  expect overlap(tab) == "100%"
+}
+
+test "the link to a full studio has all of its shapes, as they are now" {
+  var made = List.filled_by(12, at => {
+    Runner(Shape.all[at % 6], 20 + at, Color.all[at % 10], start: 7 * at, spin: at, tilt: -at)
+  })
+
+  tab = open_blank_tab()
+  tab.store(:local, "studio", "\"{encode(made)}\"")
+  tab.visit("/#studio")
+  tab.click("Challenge a friend")
+  tab.click("Close")
+  slide(tab, "Lane", 9)
+  made[0].lane = 9
+  tab.click("Challenge a friend")
+  expect tab.value("Link").cut('#').1 == "challenge/{encode(made)}"
 }
