@@ -1,5 +1,6 @@
 // A race in progress, whose film gains a slice at each tick.
-import ./camera { Photo, expose, first_tick, last_tick, preview }
+import ./camera { Photo, columns, expose, first_tick, last_tick, preview }
+import ./judge { Score, Silhouette, score_photo }
 import ./runners { Runner }
 
 pub type Race {
@@ -18,7 +19,19 @@ pub fn Race.new(take lineup: List<Runner>) -> Race {
   Race { lineup, tick: 0, film: [] }
 }
 
-pub fn Race.is_finished(self) -> Bool { @tick == last_tick }
+pub fn Race.is_finished(self) -> Bool {
+  claim result == (@film.size == columns)
+
+  @tick == last_tick
+}
+
+// The verdict is on the film itself, once it's complete. It's the score that the preview was given.
+pub fn Race.verdict(self, target: Silhouette) -> Score? {
+  claim result == if @is_finished() { some(score_photo(preview(@lineup), target)) } else { none }
+
+  proof matches_preview(self)
+  if @is_finished() { score_photo(@film, target) } else { none }
+}
 
 // Runs on, or rewinds, to a tick.
 pub fn Race.go_to(edit self, tick: Int) {

@@ -16,3 +16,12 @@ test "a race that's wound to and fro ends with the preview" {
   for tick in [350, 201, -5, 598, 400, 9000] { race.go_to(tick) }
   expect race.is_finished() and race.film == preview(lineup)
 }
+
+test "there's no verdict until the last tick" {
+  target = judge.silhouette(preview(lineup))
+  var race = Race(lineup)
+  race.go_to(598)
+  expect race.verdict(target) is none
+  race.go_to(599)
+  expect race.verdict(target) == 1000
+}

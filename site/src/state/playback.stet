@@ -11,7 +11,8 @@ const run_up_ticks_per_second = 200.0
 // A hidden tab gets no frames, so a longer gap counts as this many milliseconds.
 const longest_frame = 250.0
 
-pub helper playback(on.finish) {
+// `on.finish` gives the lineup that was raced.
+pub helper playback(on.finish: List<Runner>) {
   // While this is none, the page shows the preview.
   pub var race: Race? = none
   pub var is_running = false
@@ -45,9 +46,9 @@ pub helper playback(on.finish) {
 
   fn go_to(wanted: Int) {
     if edit @race is some(race) { race.go_to(wanted) }
-    if @is_finished {
+    if @race is some(race) and race.is_finished() {
       @is_running = false
-      on.finish()
+      on.finish(race.lineup)
     }
   }
 

@@ -27,7 +27,7 @@ pub view Puzzle(
   live dealt = deal(solution)
   live draft = storage.slot("draft/{encode(solution)}", "", on.outside_change: @work.adopt(@saved))
   live saved: List<Runner> = restore(@draft.value, solution) else @dealt
-  live player = playback(on.finish: on.raced(@work.lineup))
+  live player = playback(on.finish: on.raced(value))
   live work = editor(@saved, on.touch: look_at(value), on.keep: @draft.set(encode(value)))
   live target = silhouette_of(solution)
   live score = score_photo(preview(@work.lineup), @target)
@@ -52,7 +52,7 @@ pub view Puzzle(
   <Frame title={title} tip={tip} work={@work} player={@player}>
     view beside_title() { <ScoreBar score={@score}/> }
     <Workbench work={@work} player={@player} target={@target}>
-      <Verdict score={@score} next={next}/>
+      if @player.race?.verdict(@target) is some(verdict) { <Verdict score={verdict} next={next}/> }
     </Workbench>
     <Controls work={@work}>
       <small class="hint-note" role="status">{@hint_note}</small>

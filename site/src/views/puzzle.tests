@@ -1,5 +1,5 @@
-import test_tabs { open_tab }
-import ../looking { overlap, set_like }
+import test_tabs { BrowserTab, css, open_tab, wait }
+import ../looking { make_saucer, overlap, run_race, set_like, slide }
 import ../rules/pictures { solution }
 import ../rules/runners { Setting }
 import ../rules/shapes { Shape }
@@ -26,4 +26,64 @@ test "a challenge can be made even if its disc and its ring were given a spin an
     disabled = Setting.all.filter(setting => tab.is_disabled(setting.label))
     expect disabled == if runner.shape is :disc | :ring { [:spin, :tilt] } else { [] }
   }
+}
+
+fn medals(tab: BrowserTab) -> List<Text> {
+  tab.visit("/")
+  tab.texts(css(".won"))
+}
+
+test "another tab's work calls a race off, and wins nothing until it's raced" {
+  tab = open_tab("/#saucer")
+  other = open_tab("/#saucer")
+  tab.set_frame_rate(4)
+  tab.click("Run the race")
+  wait(2s)
+  if each(true, false) { tab.click("Pause") }
+  expect tab.is_visible("Developing")
+  make_saucer(other)
+  wait(10s)
+  tab.type("Tick", "599")
+  expect overlap(tab) == "100%" and tab.count(css(".result")) == 0
+  expect tab.stored(:local, "best") is none
+
+  run_race(tab)
+  expect tab.count(css(".result")) == 1 and medals(other) == ["Gold, 100%"]
+}
+
+test "a verdict goes when another tab changes the work, and the record is of what was raced" {
+  tab = open_tab("/#saucer")
+  other = open_tab("/#saucer")
+  make_saucer(tab)
+  slide(tab, "Speed", -6)
+  raced = overlap(tab)
+  run_race(tab)
+  expect tab.is_visible("Silver!") and tab.is_visible("The judge makes it {raced}.")
+
+  make_saucer(other)
+  expect overlap(tab) == "100%" and tab.count(css(".result")) == 0
+  expect medals(tab) == ["Silver, {raced}"]
+}
+
+test "a change that the tab hasn't heard of is neither judged nor recorded" {
+  tab = open_tab("/#saucer")
+  make_saucer(tab)
+  slide(tab, "Speed", -6)
+  raced = overlap(tab)
+  tab.click("Run the race")
+  code = encode(solution(:saucer))
+  tab.store(:local, "draft/{code}", "\"{code}\"", is_heard: false)
+  tab.type("Tick", "599")
+  expect tab.is_visible("The judge makes it {raced}.") and medals(tab) == ["Silver, {raced}"]
+}
+
+test "every way of changing the work calls a race off" {
+  tab = open_tab("/#saucer")
+  for lane in [20, 21] { slide(tab, "Lane", lane) }
+  tab.click("Undo")
+  tab.click("Run the race")
+  tab.type("Tick", "400")
+  expect tab.is_visible("Developing")
+  tab.click(each("Undo", "Redo", "Hint", "Reset"))
+  expect not tab.is_visible("Developing") and tab.is_visible("Run the race")
 }

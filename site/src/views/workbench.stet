@@ -13,6 +13,9 @@ import ../state/playback { playback }
 
 // The children are what's announced when a race finishes.
 pub view Workbench(work: editor, player: playback, target: Silhouette?, children: view()) {
+  // Any change calls the race off, so the track and the sliders always show what's being raced.
+  tested claim if player.race is some(race) { race.lineup == work.lineup }
+
   <Stage
     lineup={work.lineup}
     tick={player.tick}
