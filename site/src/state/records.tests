@@ -1,5 +1,7 @@
-import test_tabs { css, open_blank_tab, open_tab }
-import ../looking { make_saucer, overlap, readings, run_race, slide }
+import json
+import test_tabs { css, open_blank_tab, open_tab, wait }
+import ../looking { make_saucer, overlap, readings, run_race, set_like, slide }
+import ../rules/codes { encode }
 
 with test_tabs
 
@@ -32,10 +34,8 @@ test "work outlasts a reload, and shows in a second tab" {
 test "saved work that's damaged, or has the wrong shapes, is ignored" {
   code = each("nonsense", encode(solution(:horse)))
   tab = open_blank_tab()
-  tab.store(:local, "best", json.encode(Best {
-    codes: Map.of(Picture.all, picture => ("{picture.name}", "{code}")),
-  }))
-
+  codes = Map.of(Picture.all, picture => ("{picture.name}", "{code}"))
+  tab.store(:local, "best", "\{\"codes\":{json.encode(codes)}}")
   tab.store(:local, "draft/{encode(solution(:saucer))}", "\"{code}\"")
   tab.visit("/")
   tab.click("Start playing")
@@ -67,4 +67,37 @@ test "what the first version saved is still read" {
   expect readings(tab) == "0.5×, 1° right, 45° left, 9, tick 85"
   tab.visit("/#studio")
   expect readings(tab) == "0.3×, 0.25° right, 30° left, 10, tick 395"
+}
+
+test "two tabs that race different pictures at once both keep their medals" {
+  tabs = [open_tab("/#saucer"), open_tab("/#toadstool")]
+  for position, tab in tabs {
+    set_like(tab, solution(Picture.all[position]))
+    tab.set_frame_rate(4)
+  }
+
+  for tab in tabs { tab.click("Run the race") }
+  wait(8s)
+  tabs[0].visit("/")
+  expect tabs[0].texts(css(".gallery li"))[..3]
+    == ["Flying saucer Gold, 100%", "Toadstool Gold, 100%", "Sailboat 4 shapes"]
+}
+
+test "records that a tab hasn't heard of outlast its worse race" {
+  tab = open_tab("/#saucer")
+  make_saucer(tab)
+  slide(tab, "Speed", -6)
+  best = `{"codes":{"saucer":"2U6o407cc0A8s400cc","umbrella":"5S1u40aci3Y2g403gf5o1H3752d"}}`
+  tab.store(:local, "best", best, is_heard: false)
+  run_race(tab)
+  expect tab.is_visible("Silver!")
+  tab.visit("/")
+  expect tab.texts(css(".won")) == ["Gold, 100%", "Gold, 100%"]
+}
+
+test "a challenge with a picture's own shapes leaves the gallery alone" {
+  tab = open_tab("/#challenge/{encode(solution(:saucer))}")
+  make_saucer(tab)
+  run_race(tab)
+  expect tab.is_visible("A perfect likeness!") and tab.stored(:local, "best") is none
 }

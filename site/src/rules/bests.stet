@@ -1,0 +1,49 @@
+// The best lineup that has been raced for each picture. Only lineups are kept, and they're judged
+// afresh, so a score always belongs to the photograph that's shown with it.
+import json { Json }
+import ./codes { encode }
+import ./pictures { Picture, solution }
+import ./puzzles { has_same_shapes, restore, score_of }
+import ./runners { Runner }
+
+// Each picture's name, with its best lineup's code.
+pub type Best { codes: Map<Text, Text> = Map() }
+  // Nothing loses a picture's best photograph, or replaces it with a worse one.
+  claim every method {
+    every picture: Picture { is_no_worse(old self, self, picture) }
+  }
+
+pub Best is Json
+
+spec fn is_no_worse(was: Best, now: Best, picture: Picture) -> Bool {
+  if was.lineup(picture) is some(held) {
+    now.lineup(picture) is some(kept)
+      and score_of(kept, solution(picture)) >= score_of(held, solution(picture))
+  }
+}
+
+pub fn Best.new() -> Best { Best {} }
+
+pub fn Best.lineup(self, picture: Picture) -> List<Runner>? {
+  restore(try @codes.get(picture.name), solution(picture))
+}
+
+pub fn Best.enter(edit self, picture: Picture, raced: List<Runner>) {
+  spec model = solution(picture)
+  spec held = (old self).lineup(picture)
+  spec wins = has_same_shapes(raced, model)
+    and not (held is some(holder) and score_of(holder, model) >= score_of(raced, model))
+  claim if wins { @lineup(picture) == raced } else { identical(self, old self) }
+  claim every other: Picture {
+    other == picture or @lineup(other) == (old self).lineup(other)
+  }
+
+  if @is_record(picture, raced) { @codes[picture.name] = encode(raced) }
+}
+
+// Other shapes can't hold a record, since it would be ignored when it was read back.
+fn Best.is_record(self, picture: Picture, raced: [Runner]) -> Bool {
+  if not has_same_shapes(raced, solution(picture)) { return false }
+  holder = @lineup(picture) else return true
+  score_of(raced, solution(picture)) > score_of(holder, solution(picture))
+}
