@@ -1,5 +1,8 @@
 // Helpers with which page tests read the canvases back.
-import test_tabs { BrowserTab, TestColor, css, wait }
+import codec
+import test_tabs { BrowserTab, TestColor, css, open_blank_tab, wait }
+import ./rules/camera { Photo, nobody }
+import ./rules/codes { encode }
 import ./rules/runners { Color, Runner, Setting }
 
 // The name of the photograph's color at a tick and a row, or "blank".
@@ -55,4 +58,54 @@ pub fn set_like(tab: BrowserTab, model: [Runner]) {
       if tab.is_enabled(setting.label) { slide(tab, setting.label, runner.get(setting)) }
     }
   }
+}
+
+// Every shape and color, overlapping, with spins, holes and an image over each of the four edges.
+pub const jumble: List<Runner> = [
+  Runner(:disc, 30, :coal, lane: 1, start: 0),
+  Runner(:ring, 50, :brown, lane: 47, start: 79, speed: -2),
+  Runner(:dome, 60, :red, lane: 20, start: 25, speed: -5, spin: 5),
+  Runner(:square, 45, :orange, lane: 28, start: 35, speed: -7, spin: -12, tilt: 1),
+  Runner(:triangle, 55, :yellow, lane: 14, start: 55, speed: -3, spin: 8),
+  Runner(:bar, 60, :green, lane: 30, start: 60, speed: -4, spin: -6, tilt: 4),
+  Runner(:ring, 40, :teal, lane: 24, start: 30, speed: 2),
+  Runner(:bar, 50, :blue, lane: 44, start: 5, speed: 6, tilt: 6),
+  Runner(:triangle, 8, :purple, lane: 20, start: 25, speed: 6),
+  Runner(:dome, 35, :pink, lane: 3, start: 76, tilt: -5),
+]
+
+pub fn open_studio(lineup: [Runner]) -> BrowserTab {
+  tab = open_blank_tab()
+  tab.store(:local, "studio", "\"{encode(lineup)}\"")
+  tab.visit("/#studio")
+  tab
+}
+
+// The color of each point of a photograph, by column and then by row.
+pub type Colors = List<List<TestColor>>
+
+pub fn colors_of(photo: Photo, lineup: [Runner], blank: TestColor = TestColor {}) -> Colors {
+  inks = lineup.map(runner => opaque(runner.color.css))
+  photo.map(slice => slice.map(seen => if seen == nobody { blank } else { inks[seen] }))
+}
+
+// Reads a color such as "#f6efe0".
+pub fn opaque(written: Str) -> TestColor {
+  parts = codec.from_hex(written[1..]) else panic("a color is written in hex")
+  TestColor { r: parts[0], g: parts[1], b: parts[2], a: 255 }
+}
+
+// Reads all 96,000 pixels of a layer, and gives the first column and row where it's wrong.
+pub fn first_misprint(tab: BrowserTab, name: Str, expected: Colors) -> (Int, Int)? {
+  layer = css(".stage .{name}")
+  scale = tab.bounding_box(layer).width / 400.0
+  for column in 0..400 {
+    for row in 0..240 {
+      // color_at refuses the first pixel's middle, whose x and y are both under 1.
+      found = tab.color_at(layer, (F64(column) + 0.7) * scale, (F64(row) + 0.7) * scale)
+      if found != expected[column][row] { return (column, row) }
+    }
+  }
+
+  none
 }

@@ -1,7 +1,6 @@
-import test_tabs { open_blank_tab, open_tab }
-import ../looking { photo_at, track_at }
+import test_tabs { open_tab }
+import ../looking { open_studio, photo_at, track_at }
 import ../rules/camera { expose, nobody }
-import ../rules/codes { encode }
 import ../rules/shapes { Shape }
 
 with test_tabs
@@ -12,9 +11,7 @@ const latecomer = Runner(:disc, 8, :red, start: 79)
 test "the painted slit and the painted column agree on both sides of every edge" {
   set_time_limit(120s)
   runner = Runner(each(Shape.all), 60, :blue, lane: 20, speed: -4, spin: 3, tilt: 1)
-  tab = open_blank_tab()
-  tab.store(:local, "studio", "\"{encode([latecomer, runner])}\"")
-  tab.visit("/#studio")
+  tab = open_studio([latecomer, runner])
   for tick in [365, 420] {
     tab.type("Tick", "{tick}")
     colors = expose([runner], tick).map(seen => if seen == nobody { "blank" } else { "blue" })

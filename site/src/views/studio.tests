@@ -1,5 +1,8 @@
-import test_tabs { css, open_blank_tab, open_tab, role }
-import ../looking { overlap, photo_at, readings, set_like, slide }
+import test_tabs { TestColor, css, open_tab, role }
+import ../looking {
+  first_misprint, jumble, opaque, open_studio, overlap, photo_at, readings, set_like, slide,
+}
+import ../rules/camera { nobody, preview }
 
 with test_tabs
 
@@ -71,13 +74,25 @@ test "the link to a full studio has all of its shapes, as they are now" {
     Runner(Shape.all[at % 6], 20 + at, Color.all[at % 10], start: 7 * at, spin: at, tilt: -at)
   })
 
-  tab = open_blank_tab()
-  tab.store(:local, "studio", "\"{encode(made)}\"")
-  tab.visit("/#studio")
+  tab = open_studio(made)
   tab.click("Challenge a friend")
   tab.click("Close")
   slide(tab, "Lane", 9)
   made[0].lane = 9
   tab.click("Challenge a friend")
   expect tab.value("Link").cut('#').1 == "challenge/{encode(made)}"
+}
+
+test "every pixel of a friend's target is the sender's photograph" {
+  set_time_limit(10m)
+  tab = open_studio(jumble)
+  tab.click("Challenge a friend")
+  link = tab.value("Link")
+  friend = open_tab("/#{link.cut('#').1 else ""}", browser: "friend")
+  gray = opaque("#d3ccbe")
+  expected = preview(jumble).map(slice => {
+    slice.map(seen => if seen == nobody { TestColor {} } else { gray })
+  })
+
+  expect first_misprint(friend, "target", expected) is none
 }
