@@ -59,6 +59,8 @@ fn expose_runner(edit slice: Slice, runner: Runner, position: Int, tick: Int) {
 pub fn preview(lineup: [Runner]) -> Photo {
   claim result.size == columns
   claim every column in 0..columns { result[column] == expose(lineup, first_tick + column) }
+  claim never panics
+  claim terminates
 
   List.filled_by(columns, column => expose(lineup, first_tick + column))
 }

@@ -63,6 +63,8 @@ pub fn decode(code: Str) -> List<Runner>? {
     (result == lineup) == (1 <= lineup.size <= most_runners and is_code_of(code.bytes, lineup))
   }
 
+  claim never panics
+
   count = code.size / digits_per_runner
   if code.size % digits_per_runner != 0 or not 1 <= count <= most_runners { return none }
   var found = List<Runner>()

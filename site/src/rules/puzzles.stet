@@ -26,6 +26,8 @@ pub fn silhouette_of(lineup: [Runner]) -> Silhouette {
 pub fn score_of(lineup: [Runner], solution: [Runner]) -> Score {
   claim is_overlap(result, silhouette_of(lineup), silhouette_of(solution))
   claim (result == perfect) == (silhouette_of(lineup) == silhouette_of(solution))
+  claim never panics
+  claim terminates
 
   score_photo(preview(lineup), silhouette_of(solution))
 }
@@ -51,6 +53,7 @@ pub proof fn only_silhouettes_count(lineup: [Runner], other: [Runner], solution:
 // The solution's shapes with none of its settings, spread along the top and the bottom in turn.
 pub fn deal(solution: [Runner]) -> List<Runner> {
   claim has_same_shapes(result, solution)
+  claim never panics
 
   List.filled_by(solution.size, position => {
     model = solution[position]

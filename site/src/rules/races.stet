@@ -36,6 +36,8 @@ pub fn Race.verdict(self, target: Silhouette) -> Score? {
 // Runs on, or rewinds, to a tick.
 pub fn Race.go_to(edit self, tick: Int) {
   claim @tick == tick.clamp(0, last_tick) and @lineup == old @lineup
+  claim never panics
+  claim terminates
 
   @tick = tick.clamp(0, last_tick)
   slices = max(@tick + 1 - first_tick, 0)
