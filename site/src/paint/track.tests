@@ -34,3 +34,19 @@ test "runners go from right to left" {
   tab.type("Tick", "595")
   expect track_at(tab, 60, 175) == "blank" and track_at(tab, -60, 175) == "purple"
 }
+
+test "the track shows the very tick that it names" {
+  // This crosses at tick 400, and goes 4 rows in a tick.
+  tab = open_studio([latecomer, Runner(:disc, 30, :blue, speed: 6)])
+  tab.type("Tick", "405")
+  expect [-52, -48, 8, 12].map(offset => track_at(tab, offset, 120)).join(" ")
+    == "blank blue blue blank"
+}
+
+test "the later runner is in front on the track, as it is in the photograph" {
+  tab = open_studio([Runner(:disc, 40, :red), Runner(:ring, 30, :blue)])
+  tab.type("Tick", "400")
+  for (row, color) in [(85, "red"), (95, "blue"), (120, "red")] {
+    expect track_at(tab, 0, row) == color and photo_at(tab, 400, row) == color
+  }
+}

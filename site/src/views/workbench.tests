@@ -72,3 +72,20 @@ test "the photograph is saved as a PNG" {
   png = tab.downloads()[0].body
   expect png[1..4] == "PNG".bytes and png.be32(16) == 1200 and png.be32(20) == 720
 }
+
+test "the target is outlined, whichever shape is selected" {
+  tab = open_tab("/#saucer")
+
+  // The saucer's disc ends at row 175.
+  expect [175, 176, 177].map(row => layer_at(tab, "target-edge", 400, row).a) == [0, 255, 0]
+}
+
+test "a race's film ends at the tick that's on show, even after it's rewound" {
+  tab = open_tab("/#saucer")
+  tab.click("Run the race")
+  for tick in [265, 560, 265] {
+    tab.type("Tick", "{tick}")
+    row = if tick == 265 { 40 } else { 175 }
+    expect photo_at(tab, tick, row) != "blank" and photo_at(tab, tick + 1, row) == "blank"
+  }
+}
