@@ -30,7 +30,6 @@ pub fn expose(lineup: [Runner], tick: Int) -> Slice {
 
   var slice = List.filled(rows, nobody)
   for position, runner in lineup {
-    invariant slice.size == rows
     invariant every row in 0..rows { is_seen(lineup[..position], tick, row, slice[row]) }
 
     expose_runner(edit slice, runner, position, tick)

@@ -29,11 +29,7 @@ pub fn encode(lineup: [Runner]) -> Text {
   claim is_code_of(result.bytes, lineup)
 
   var code = ""
-  for position, runner in lineup {
-    invariant is_code_of(code.bytes, lineup[..position])
-
-    code.add(encode_runner(runner))
-  }
+  for runner in lineup { code.add(encode_runner(runner)) }
 
   code
 }

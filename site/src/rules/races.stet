@@ -29,7 +29,9 @@ pub fn Race.is_finished(self) -> Bool {
 pub fn Race.verdict(self, target: Silhouette) -> Score? {
   claim result == if @is_finished() { some(score_photo(preview(@lineup), target)) } else { none }
 
+  // A finished film is the preview, so their scores are the same.
   proof matches_preview(self)
+
   if @is_finished() { score_photo(@film, target) } else { none }
 }
 
