@@ -23,17 +23,30 @@ Work is kept in the browser, and a raced photograph can be saved as a PNG. Press
 
 ### Proved
 
-- **Each column shows exactly what covered the slit at one numbered tick.** Each row of it has the frontmost shape that was over the slit then, and is blank only if none was (`camera.stet`).
-- **The preview and the raced result are identical.** A race's film is always the preview's first columns, and at the finish it's all of them, however the race was paused, rewound or skipped (`races.stet`).
-- **Every target can be made with the shapes and settings offered.** A target is the photograph of a lineup, whether it's the gallery's or a friend's. You're dealt that lineup's shapes, the five settings can turn each into its original, and the original lineup scores 100% (`puzzles.stet`).
-- **A photograph is judged by overlap alone.** Its score is the area that it shares with the target, out of the area that either covers, rounded down to a tenth of a percent. It's 100% exactly when the silhouettes are the same (`judge.stet`).
+These are about the plain functions in site/src/rules. No proof says what the page passes to them, or what it draws.
+
+- **Each column shows exactly what covered the slit at one numbered tick.** Each row of it has the frontmost shape that was over the slit then, and is blank only if none was (`camera.stet`). A shape waits clear of the slit, and then moves and turns steadily (`runners.stet`). Which points it covers, and what each notch is worth, are only tested.
+- **The preview and the raced result are identical.** A race's film is always the preview's first columns, and at the finish it's all of them, however the race was paused, rewound or skipped. Only a finished race has a verdict, which is the preview's score (`races.stet`). Painting the film is only tested.
+- **Every target can be made with the shapes and settings offered.** A target is the photograph of a lineup, whether it's the gallery's or a friend's, and you're dealt that lineup's shapes. From any settings, moving just the sliders that are offered reaches the target's photograph, and scores 100%. Spin and Tilt are withheld from a disc or a ring, and couldn't have changed the photograph (`puzzles.stet`). That the page's sliders are those is only tested.
+- **A photograph is judged by overlap alone.** Its score is the area that it shares with the target, out of the area that either covers, rounded down to a tenth of a percent. It's 100% exactly when the silhouettes are the same, and the shapes' colors and order make no difference (`judge.stet`, `puzzles.stet`).
+- **A link or saved work gives back the lineup that it was made from,** for any one to twelve shapes. A code is read only if it's exactly what some such lineup is written as (`codes.stet`). That a code means the same in a later version is only tested.
+- **Entering a race never loses a best photograph, or replaces it with a worse one.** A race with the picture's shapes takes the record if there's none or it scores more, and the other pictures' records stay as they were (`bests.stet`). Keeping the records in the browser is only tested.
+- Photographing, racing and scoring a lineup always end, and never panic. Dealing shapes and reading a code never panic either.
 
 ### Only tested
 
-- The geometry that those proofs take as given: where a shape is at a tick, and which points it covers.
-- That the page hands the right lineup to those rules, paints their photographs faithfully and shows their scores. The track is painted with smooth curves, and tests compare its slit with the photograph at sampled rows.
-- That the sliders offer every setting, and that hints lead to a perfect picture.
-- Dragging, Undo, saving, and reading a lineup back from its link.
+- **The geometry.** Whole photographs are compared with a separate model in real numbers, for the gallery, for generated lineups, and for every notch of speed, spin and tilt. The model lets a point within 0.013 rows of an edge fall either way, so the gallery's photographs also have checksums.
+- **The painting.** For one lineup that has every shape and color, every pixel is read back from the preview, the finished race, the saved PNG and a friend's target. The gallery's cards, the outlines and a part-run film are read at sampled points. So is the track, which is painted with smooth curves.
+- **The page's wiring.** Each of the gallery's targets, and a challenge with a spinning disc and ring, is made with the page's own sliders, and each slider stops at every notch. The verdict and the record are of the lineup that was raced, even if another tab changes the work.
+- **Old links and saved work.** The first version's codes are written out for every shape, color and size, for the ends of each setting, and for each picture. If one of those tests fails, mend the code and not the test, since people have these codes.
+- That hints lead to a perfect picture, that no picture is dealt with a medal already won, and dragging and Undo.
+
+Three conditions are `tested claim`s, which tests and development builds check after every event, and a release doesn't. A puzzle's lineup always has its target's shapes, the studio's has from one to twelve, and a race on show is always of the lineup that's being worked on.
+
+### Not guaranteed
+
+- A code has no checksum. A link that's cut exactly between two shapes, or mistyped into another valid code, opens a different picture.
+- A browser has no lock on its storage, so if two tabs finish races within a few milliseconds of each other, one record may be lost.
 
 ## What the brief left open
 
@@ -45,6 +58,6 @@ Work is kept in the browser, and a raced photograph can be saved as a PNG. Press
 
 ## The code
 
-In site/src, rules/ has the plain functions and their claims, state/ has the editor, the playback and the records, paint/ draws on canvases, and views/ has the screens.
+In site/src, rules/ has the plain functions and their claims, state/ has the editor, the playback and the saved records, paint/ draws on canvases, and views/ has the screens.
 
 It uses Stet's look, icons, dialog, shortcuts, toasts and undo. It leaves out extra/zoomable and extra/panes, since the photograph and the track have to stay at one scale for their rows to line up, and extra/sortable, since the order of the shapes can't change a score. A hint's note is beside its button and not in a toast, because toasts covered the track.
