@@ -40,6 +40,24 @@ test "twins may swap places, and a square may be turned by a right angle" {
     == Hint { position: 0, setting: :start, notch: 30 }
 }
 
+test "the horse's bars of one size may swap places, though their colors differ" {
+  horse = solution(:horse)
+  var made = copy horse
+  made[0] = Runner { ..horse[3], color: :coal }
+  made[3] = Runner { ..horse[0], color: :brown }
+  expect score_of(made, horse) == perfect
+  made[9].set(:lane, 9)
+  expect hint_for(made, horse, 0) == Hint { position: 9, setting: :lane, notch: 8 }
+}
+
+test "a leg that's been dragged to the other leg's place is finished there" {
+  dinosaur = solution(:dinosaur)
+  var made = copy dinosaur
+  made[0] = Runner { ..dinosaur[1], speed: 0 }
+  made[1] = Runner { ..dinosaur[0], speed: 0 }
+  expect hint_for(made, dinosaur, 0) == Hint { position: 0, setting: :speed, notch: 3 }
+}
+
 // With so few places, twins often stand in each other's, or in the same one.
 data Place { is_early: Bool, is_high: Bool, tilt: Tilt }
 
