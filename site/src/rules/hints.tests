@@ -82,3 +82,53 @@ test "hints finish the picture from wherever twins have got to" (
   made = follow_hints(triplets(shape, reached), model)
   expect score_of(made, model) == perfect and hint_for(made, model, 0) is none
 }
+
+// Each of these is one slider with two notches.
+type Notches = [Bool; 3]
+
+// A bar's size and color, where the target has it, and where the player has it.
+data Bar { is_large: Bool, is_red: Bool, wanted: Notches, reached: Notches }
+
+fn Bar.at(self, notches: Notches) -> Runner {
+  Runner {
+    shape: :bar,
+    radius: if @is_large { 50 } else { 20 },
+    color: if @is_red { :red } else { :blue },
+    start: if notches[0] { 20 } else { 50 },
+    lane: if notches[1] { 10 } else { 30 },
+    speed: if notches[2] { 2 } else { -2 },
+  }
+}
+
+// Tries every way of giving the places out to bars of the right size.
+fn shortest_way(bars: [Bar], places: [Bar]) -> Int {
+  bar = bars.first() else return 0
+  var ways = List<Int>()
+  for position, place in places {
+    if place.is_large != bar.is_large { continue }
+    moves = [0, 1, 2].count(slider => bar.reached[slider] != place.wanted[slider])
+    ways.push(moves + shortest_way(bars[1..], places[..position] + places[position + 1..]))
+  }
+
+  ways.min() else panic("each bar brings a place of its own size")
+}
+
+fn places_filled(lineup: [Runner], model: [Runner]) -> Int {
+  model.count(place => lineup.any(runner => Runner { ..runner, color: place.color } == place))
+}
+
+test "hints take the shortest way to the picture, and never empty a place that's filled" (
+  bars: [Bar; 4],
+  selected: u8,
+) {
+  model = bars.map(bar => bar.at(bar.wanted))
+  var lineup = bars.map(bar => bar.at(bar.reached))
+  for _ in 0..shortest_way(bars, bars) {
+    filled = places_filled(lineup, model)
+    hint = hint_for(lineup, model, selected % 4) else panic("the hints ran out early")
+    lineup[hint.position].set(hint.setting, hint.notch)
+    expect places_filled(lineup, model) >= filled
+  }
+
+  expect places_filled(lineup, model) == 4 and hint_for(lineup, model, 0) is none
+}
