@@ -132,3 +132,10 @@ test "hints take the shortest way to the picture, and never empty a place that's
 
   expect places_filled(lineup, model) == 4 and hint_for(lineup, model, 0) is none
 }
+
+test "a challenge of twelve twins gets its hint" {
+  model = List.filled_by(12, at => Runner(:bar, 30, :red, start: 6 * at))
+  var made = model.reversed()
+  made[4].set(:tilt, 1)
+  expect hint_for(made, model, 0) == Hint { position: 4, setting: :tilt, notch: 0 }
+}

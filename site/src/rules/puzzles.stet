@@ -84,7 +84,7 @@ pub fn has_same_shapes(lineup: [Runner], other: [Runner]) -> Bool {
   true
 }
 
-pub fn is_same_shape(a: Runner, b: Runner) -> Bool {
+fn is_same_shape(a: Runner, b: Runner) -> Bool {
   a.shape == b.shape and a.radius == b.radius and a.color == b.color
 }
 
