@@ -35,6 +35,9 @@ pub view Puzzle(
   // This is what `can_be_made` starts from.
   tested claim has_same_shapes(@work.lineup, solution)
 
+  // The page can be left at any moment, even in the middle of a drag or a slide.
+  tested claim @saved == @work.lineup
+
   fn look_at(runner: Runner) {
     @player.preview_at(runner.crossing_tick())
     @hint_note = ""

@@ -27,6 +27,9 @@ pub view Studio() {
   // A code can't be read back unless this holds.
   tested claim 1 <= @work.lineup.size <= most_runners
 
+  // The page can be left at any moment, even in the middle of a drag or a slide.
+  tested claim @saved == @work.lineup
+
   <Frame
     title="The studio"
     tip="Make anything you like, from up to {most_runners} shapes."
