@@ -5,7 +5,7 @@ import ../rules/grips { Grip, Point }
 import ../rules/runners { Runner, Setting }
 
 // `on.touch` gives the selected runner whenever it's chosen or the lineup changes, and `on.keep`
-// gives each lineup that's settled on.
+// gives the lineup after each change. It doesn't wait for the end of a gesture, which may not come.
 pub helper editor(first_lineup: List<Runner>, on.touch: Runner, on.keep: List<Runner>) {
   pub var lineup = first_lineup
   pub var selected = 0
@@ -27,7 +27,7 @@ pub helper editor(first_lineup: List<Runner>, on.touch: Runner, on.keep: List<Ru
 
   pub fn adjust(setting: Setting, notch: Int) {
     @lineup[@selected].set(setting, notch)
-    on.touch(@runner)
+    report_change(@selected)
   }
 
   pub fn nudge(setting: Setting, notches: Int) {
@@ -38,13 +38,13 @@ pub helper editor(first_lineup: List<Runner>, on.touch: Runner, on.keep: List<Ru
 
   pub fn replace_runner(next: Runner) {
     @lineup[@selected] = next
-    on.touch(@runner)
+    report_change(@selected)
   }
 
   pub fn replace_lineup(next: List<Runner>, select_position: Int) {
     settle()
     @lineup = next
-    select(select_position)
+    report_change(select_position)
     settle()
   }
 
@@ -69,7 +69,7 @@ pub helper editor(first_lineup: List<Runner>, on.touch: Runner, on.keep: List<Ru
     @grip = none
     if @lineup == @settled { return }
     @history.record(@settled)
-    keep()
+    @settled = @lineup
   }
 
   // Takes up another tab's work. The history goes, or Undo would erase that work.
@@ -92,12 +92,12 @@ pub helper editor(first_lineup: List<Runner>, on.touch: Runner, on.keep: List<Ru
   }
 
   fn show_step() {
-    select(first_difference(@lineup, @settled))
-    keep()
+    report_change(first_difference(@lineup, @settled))
+    @settled = @lineup
   }
 
-  fn keep() {
-    @settled = @lineup
+  fn report_change(select_position: Int) {
+    select(select_position)
     on.keep(@lineup)
   }
 }
