@@ -78,3 +78,14 @@ test "a second finger is ignored, and an interrupted touch changes nothing" {
   tab.cancel_touch()
   expect readings(tab) == dealt_dome and tab.is_disabled("Undo")
 }
+
+test "a finger that's resting on a shape doesn't take back what another finger slides" {
+  tab = open_tab("/#saucer")
+  surface = css(".surface")
+  tab.finger_down(surface, pixels(tab, 65), pixels(tab, 40))
+  tab.finger_down("Speed", tab.bounding_box("Speed").width * 0.54, 12.0, finger: 2)
+  tab.finger_move("Speed", 0.0, 12.0, finger: 2)
+  expect readings(tab) == "0.3×, none, none, 13, tick 65"
+  tab.finger_move(surface, pixels(tab, 66), pixels(tab, 40))
+  expect readings(tab) == "0.3×, none, none, 13, tick 65"
+}
