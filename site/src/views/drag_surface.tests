@@ -1,5 +1,6 @@
 import test_tabs { BrowserTab, css, open_tab }
-import ../looking { photo_at, readings }
+import ../looking { open_studio, photo_at, readings }
+import ../rules/runners { Runner }
 
 with test_tabs
 
@@ -88,4 +89,34 @@ test "a finger that's resting on a shape doesn't take back what another finger s
   expect readings(tab) == "0.3×, none, none, 13, tick 65"
   tab.finger_move(surface, pixels(tab, 66), pixels(tab, 40))
   expect readings(tab) == "0.3×, none, none, 13, tick 65"
+}
+
+test "whatever is changed during a drag outlasts it, however the drag goes on" {
+  set_time_limit(120s)
+  tab = open_studio([Runner(:square, 40, :red), Runner(:ring, 20, :blue, lane: 5)])
+  tab.resize(1280, 1000)
+  surface = css(".surface")
+  tab.finger_down(surface, pixels(tab, 200), pixels(tab, 120))
+  tab.finger_move(surface, pixels(tab, 220), pixels(tab, 130))
+  dragged = tab.stored(:local, "studio")
+
+  control = each("Speed", "Spin", "Tilt", "Lane", "Start", "Size", "Color", "Add", "Remove", "Undo")
+  match control {
+    "Color" => tab.type(control, "pink")
+    "Add" | "Remove" | "Undo" => tab.press_in(control, "enter")
+    else => {
+      tab.finger_down(control, tab.bounding_box(control).width * 0.55, 8.0, finger: 2)
+      tab.finger_move(control, 0.0, 8.0, finger: 2)
+    }
+  }
+
+  changed = tab.stored(:local, "studio")
+  expect changed != dragged
+  if each(true, false) {
+    tab.finger_move(surface, pixels(tab, 221), pixels(tab, 130))
+  } else {
+    tab.cancel_touch()
+  }
+
+  expect tab.stored(:local, "studio") == changed
 }
