@@ -26,8 +26,9 @@ pub helper editor(first_lineup: List<Runner>, on.touch: Runner, on.keep: List<Ru
   }
 
   pub fn adjust(setting: Setting, notch: Int) {
-    @lineup[@selected].set(setting, notch)
-    report_change(@selected)
+    var moved = copy @runner
+    moved.set(setting, notch)
+    replace_runner(moved)
   }
 
   pub fn nudge(setting: Setting, notches: Int) {
@@ -37,6 +38,11 @@ pub helper editor(first_lineup: List<Runner>, on.touch: Runner, on.keep: List<Ru
   }
 
   pub fn replace_runner(next: Runner) {
+    if @grip is not none { settle() }
+    put_runner(next)
+  }
+
+  fn put_runner(next: Runner) {
     @lineup[@selected] = next
     report_change(@selected)
   }
@@ -56,7 +62,7 @@ pub helper editor(first_lineup: List<Runner>, on.touch: Runner, on.keep: List<Ru
 
   pub fn drag_to(at: Point) {
     moved = (@grip else return).dragged_to(at)
-    if moved != @runner { replace_runner(moved) }
+    if moved != @runner { put_runner(moved) }
   }
 
   pub fn cancel_drag() {
@@ -64,7 +70,7 @@ pub helper editor(first_lineup: List<Runner>, on.touch: Runner, on.keep: List<Ru
     settle()
   }
 
-  // This ends any drag, so that a key that's pressed halfway through one can't be overwritten.
+  // This ends any drag, so that it can't overwrite what a key or another finger does meanwhile.
   pub fn settle() {
     @grip = none
     if @lineup == @settled { return }
