@@ -104,3 +104,11 @@ fn both_ways(angles: [Text]) -> List<Text> {
   left = angles.reversed().map(angle => "{angle} left")
   left + ["none"] + angles.map(angle => "{angle} right")
 }
+
+test "Hint can be clicked twice on a tablet without moving the pointer" {
+  tab = open_tab("/#horse")
+  tab.resize(1024, 1000)
+  place = tab.bounding_box("Hint")
+  tab.click("Hint")
+  expect tab.is_visible("The bar's start is now tick 290.") and tab.bounding_box("Hint") == place
+}
