@@ -1,5 +1,6 @@
 import test_tabs { BrowserTab, css, open_tab }
-import ../looking { make_saucer, overlap, photo_at, readings, slide }
+import ../looking { make_saucer, open_studio, overlap, photo_at, readings, slide }
+import ../rules/runners { Runner }
 
 with test_tabs
 
@@ -111,4 +112,36 @@ test "Hint can be clicked twice on a tablet without moving the pointer" {
   place = tab.bounding_box("Hint")
   tab.click("Hint")
   expect tab.is_visible("The bar's start is now tick 290.") and tab.bounding_box("Hint") == place
+}
+
+const screen_widths = [360, 600, 720, 820, 1024, 1280]
+
+// Places within the panel, which stay the same if the page scrolls.
+fn places(tab: BrowserTab, selector: Str) -> List<(F64, F64)> {
+  panel = tab.bounding_box(css(".panel"))
+  tab.bounding_boxes(css(selector)).map(box => (box.x - panel.x, box.y - panel.y))
+}
+
+test "no button or slider moves when a puzzle's tools are used, on a screen of any width" {
+  set_time_limit(120s)
+  tab = open_tab(each("/#saucer", "/#teapot", "/#horse"))
+  for width in screen_widths {
+    tab.resize(width, 1400)
+    before = places(tab, ".panel :is(button, input)")
+    for tool in ["Hint", "Hint", "Undo", "Redo", "Reset"] {
+      tab.click(tool)
+      expect places(tab, ".panel :is(button, input)") == before
+    }
+  }
+}
+
+test "the studio's tools stay where they are, however many shapes it has" {
+  set_time_limit(120s)
+  tab = open_studio([Runner(:disc, 8, :red)])
+  tab.resize(each(screen_widths), 1400)
+  before = places(tab, ".tools button")
+  for _ in 0..11 {
+    tab.click("Add")
+    expect places(tab, ".tools button") == before
+  }
 }
