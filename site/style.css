@@ -54,11 +54,12 @@ canvas.shape { display: block; width: 2.75rem; height: 2.75rem }
 .result .row { justify-content: center }
 .race-button { min-width: 9.5rem }
 
-.hint-note { margin-inline-end: 0.5rem; color: var(--primary-text) }
+/* The note takes the same room when it's empty, so that a hint moves no button or slider. */
+.hint-note { width: 15rem; margin-inline-end: 0.5rem; color: var(--primary-text); line-height: 1.2; text-align: end }
 
 @media (max-width: 44rem) {
   .top-bar { gap: 0.5rem 0.75rem }
   .top-bar > .ghost { padding-inline: 0 }
   .top-bar p { font-size: 0.85rem }
-  .hint-note { order: 1; width: 100% }
+  .hint-note { order: 1; width: 100%; height: 1.2em; contain: inline-size }
 }

@@ -1,5 +1,7 @@
-.toolbar { display: flex; flex-wrap: wrap; align-items: center; justify-content: space-between; gap: 0.5rem 1rem }
+/* The tools keep the top right corner, so that they stay under the pointer as shapes are added. */
+.toolbar { display: flex; flex-wrap: wrap-reverse; align-items: center; gap: 0.5rem 1rem }
 .shapes, .tools { display: flex; flex-wrap: wrap; align-items: center; gap: 0.3rem }
+.tools { justify-content: end; min-height: calc(2.75rem + 8px); margin-inline-start: auto }
 
 .shapes button { padding: 2px; border: 2px solid transparent; border-radius: var(--radius); background: #2b3345 }
 .shapes button:hover { background: #394560 }
