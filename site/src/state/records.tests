@@ -120,6 +120,16 @@ test "records that a tab hasn't heard of outlast its worse race" {
   expect tab.texts(css(".won")) == ["Gold, 100%", "Gold, 100%"]
 }
 
+// A tab that finishes in the same instant hasn't seen this tab's save, and saves over it.
+test "a medal outlasts another tab's save of the same instant" {
+  tab = open_tab("/#saucer")
+  make_saucer(tab)
+  run_race(tab)
+  tab.store(:local, "best", `{"codes":{"umbrella":"5S1u40aci3Y2g403gf5o1H3752d"}}`)
+  tab.visit("/")
+  expect tab.texts(css(".won")) == ["Gold, 100%", "Gold, 100%"]
+}
+
 test "a challenge with a picture's own shapes leaves the gallery alone" {
   tab = open_tab("/#challenge/{encode(solution(:saucer))}")
   make_saucer(tab)
