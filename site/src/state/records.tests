@@ -130,6 +130,39 @@ test "a medal outlasts another tab's save of the same instant" {
   expect tab.texts(css(".won")) == ["Gold, 100%", "Gold, 100%"]
 }
 
+// The more notches its second shape's speed is off, the worse a lineup scores.
+fn attempt(picture: Picture, notches_off: Int) -> List<Runner> {
+  var lineup = solution(picture)
+  lineup[1].set(:speed, lineup[1].speed + notches_off)
+  lineup
+}
+
+test "whatever another tab saves over a tab's records, each picture ends with the better of the two" {
+  set_time_limit(120s)
+  pictures = [Picture.saucer, Picture.toadstool]
+  tab = open_blank_tab()
+  for picture in pictures {
+    tab.store(:local, "draft/{encode(solution(picture))}", "\"{encode(attempt(picture, 1))}\"")
+  }
+
+  tab.visit("/#saucer")
+  for picture in pictures {
+    tab.click("Run the race")
+    tab.type("Tick", "599")
+    if picture == :saucer { tab.click("Next: Toadstool") }
+  }
+
+  var theirs = Best(), expected = Best()
+  for picture in pictures {
+    notches_off: Int? = each(none, some(0), some(2))
+    if notches_off is some(off) { theirs.enter(picture, attempt(picture, off)) }
+    expected.enter(picture, attempt(picture, min(notches_off else 1, 1)))
+  }
+
+  tab.store(:local, "best", json.encode(theirs))
+  expect json.try_decode<Best>(tab.stored(:local, "best") else "") == expected
+}
+
 test "a challenge with a picture's own shapes leaves the gallery alone" {
   tab = open_tab("/#challenge/{encode(solution(:saucer))}")
   make_saucer(tab)
