@@ -42,7 +42,7 @@ pub fn Best.enter(edit self, picture: Picture, raced: List<Runner>) {
 }
 
 // Other shapes can't hold a record, since it would be ignored when it was read back.
-fn Best.is_record(self, picture: Picture, raced: [Runner]) -> Bool {
+pub fn Best.is_record(self, picture: Picture, raced: [Runner]) -> Bool {
   if not has_same_shapes(raced, solution(picture)) { return false }
   holder = @lineup(picture) else return true
   score_of(raced, solution(picture)) > score_of(holder, solution(picture))

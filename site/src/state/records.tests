@@ -163,6 +163,14 @@ test "whatever another tab saves over a tab's records, each picture ends with th
   expect json.try_decode<Best>(tab.stored(:local, "best") else "") == expected
 }
 
+test "records that are cleared while a tab is open don't come back" {
+  tab = open_tab("/#saucer")
+  run_race(tab)
+  expect tab.stored(:local, "best") is not none
+  tab.store(:local, "best", none)
+  expect tab.stored(:local, "best") is none
+}
+
 test "a challenge with a picture's own shapes leaves the gallery alone" {
   tab = open_tab("/#challenge/{encode(solution(:saucer))}")
   make_saucer(tab)
