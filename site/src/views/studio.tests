@@ -58,6 +58,16 @@ test "a damaged link says so" {
   expect tab.has_text(role(:alert), "damaged") and tab.is_visible("Start playing")
 }
 
+test "a link that's lost its last shape, or its capitals, says that it's damaged" {
+  tab = open_tab("/#studio")
+  tab.click("Challenge a friend")
+  link = tab.value("Link")
+  damaged = each(link.first_bytes(link.size - 9), link.lower_ascii())
+  friend = open_tab("/#{damaged.cut('#').1 else ""}", browser: "friend")
+  expect friend.texts(css("h1")) == ["Photo Finish Portraits"]
+  expect friend.has_text(role(:alert), "damaged")
+}
+
 test "a link that was sent by the first version opens the same picture" {
   tab = open_tab("/#challenge/1E3q567cc5Q6t225ag")
   set_like(tab, [
