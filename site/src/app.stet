@@ -1,7 +1,7 @@
 // The address's fragment chooses the screen, so the site works on any static host.
 import router
 import widgets/toasts
-import ./rules/codes { challenge_prefix, decode }
+import ./rules/links { challenge_prefix, read_ticket }
 import ./rules/pictures { Picture, solution }
 import ./state/records
 import ./views/home { Home }
@@ -28,8 +28,8 @@ view Screen(fragment: Str) {
       next={picture.next()}
       on.raced={records.enter(picture, value)}
     />
-  } else if fragment.strip_prefix(challenge_prefix) is some(code) {
-    <Challenge code={code}/>
+  } else if fragment.strip_prefix(challenge_prefix) is some(ticket) {
+    <Challenge ticket={ticket}/>
   } else if fragment == "studio" {
     <Studio/>
   } else {
@@ -37,8 +37,8 @@ view Screen(fragment: Str) {
   }
 }
 
-view Challenge(code: Str) {
-  if decode(code) is some(lineup) {
+view Challenge(ticket: Str) {
+  if read_ticket(ticket) is some(lineup) {
     <Puzzle
       title="A challenge"
       tip="Someone made this picture from these very shapes. Can you?"

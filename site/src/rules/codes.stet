@@ -5,9 +5,6 @@ import ./shapes { Shape }
 
 pub const most_runners = 12
 
-// A challenge's address has this after its "#", and then the code.
-pub const challenge_prefix = "challenge/"
-
 const digits = "0123456789abcdefghijklmnopqrstuvwxyzABCDEFGHIJKLMNOPQRSTUVWXYZ"
 const digits_per_runner = 9
 
