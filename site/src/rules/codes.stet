@@ -7,6 +7,7 @@ pub const most_runners = 12
 
 const digits = "0123456789abcdefghijklmnopqrstuvwxyzABCDEFGHIJKLMNOPQRSTUVWXYZ"
 const digits_per_runner = 9
+pub const longest_code = most_runners * digits_per_runner
 
 spec fn spells(written: [u8], runner: Runner) -> Bool {
   written.size == digits_per_runner
@@ -99,4 +100,18 @@ fn value_of(digit: u8) -> Int? {
 pub proof fn reads_back(lineup: [Runner]) {
   require 1 <= lineup.size <= most_runners
   claim decode(encode(lineup)) == some(lineup)
+}
+
+// A code that can be read has no dash, nor anything else that comes before "0".
+pub proof fn has_only_digits(code: Str) {
+  claim if decode(code) is not none {
+    every at in 0..code.size { code.bytes[at] >= '0' }
+  }
+
+  if decode(code) is some(lineup) {
+    prove every at in 0..code.size { code.bytes[at] >= '0' } by {
+      prove spells(part_of(code.bytes, at / digits_per_runner), lineup[at / digits_per_runner])
+      prove code.bytes[at] == part_of(code.bytes, at / digits_per_runner)[at % digits_per_runner]
+    }
+  }
 }

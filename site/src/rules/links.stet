@@ -1,33 +1,62 @@
 // A challenge's link has this prefix after its "#", and then a ticket, which holds the lineup.
-import ./codes { decode, encode, most_runners }
+import ./codes { decode, encode, longest_code, most_runners }
 import ./runners { Runner }
 
 pub const challenge_prefix = "challenge/"
 
+// The checksum comes first, so that a ticket which is cut short never looks like a bare code.
 pub fn ticket_for(lineup: [Runner]) -> Text {
   require 1 <= lineup.size <= most_runners
 
-  encode(lineup)
+  code = encode(lineup)
+  "{checksum(code.bytes)}-{code}"
 }
 
+// The first version's tickets were bare codes, and people still have them.
 pub fn read_ticket(ticket: Str) -> List<Runner>? {
   claim never panics
 
-  decode(ticket)
+  (check, some(code)) = ticket.cut('-') else return decode(ticket)
+  lineup = try decode(code)
+  if check == "{checksum(code.bytes)}" { lineup } else { none }
+}
+
+spec fn weight(code: [u8], at: Int) -> Int { (at + 1) * code[at] }
+
+// Later places weigh more, so it also notices two characters that are swapped.
+fn checksum(code: [u8]) -> Int {
+  require code.size <= longest_code
+  claim result == range_list(0, code.size).sum(at => weight(code, at))
+  claim 0 <= result < 10_000_000
+
+  var sum = 0
+  for at, byte in code {
+    invariant 0 <= sum <= at * longest_code * 255
+
+    sum += (at + 1) * Int(byte)
+  }
+
+  sum
 }
 
 pub proof fn opens_as_sent(lineup: [Runner]) {
   require 1 <= lineup.size <= most_runners
   claim read_ticket(ticket_for(lineup)) == some(lineup)
-
-  // The first version's tickets were bare codes, and people still have them.
   claim read_ticket(encode(lineup)) == some(lineup)
+
+  codes.has_only_digits(encode(lineup))
 }
 
-pub proof fn refuses_any_cut(lineup: [Runner], received: Str) {
-  require 1 <= lineup.size <= most_runners
-  require received.size < ticket_for(lineup).size and ticket_for(lineup).starts_with(received)
-  claim read_ticket(received) is none
+proof fn cut_lowers_checksum(code: [u8], part: [u8]) {
+  require part.size < code.size <= longest_code and part == code[..part.size]
+  require every byte in code { byte > 0 }
+  claim checksum(part) < checksum(code)
+
+  spec (kept, lost) = (range_list(0, part.size), range_list(part.size, code.size))
+  sum_same(kept, at => weight(code, at), at => weight(part, at))
+  sum_join(kept, lost, at => weight(code, at))
+  prove kept + lost == range_list(0, code.size)
+  sum_bounds(lost, at => weight(code, at), 1, longest_code * 255)
 }
 
 spec fn differs_only_at(sent: [u8], received: [u8], at: Int) -> Bool {
@@ -36,8 +65,52 @@ spec fn differs_only_at(sent: [u8], received: [u8], at: Int) -> Bool {
     and every place in 0..sent.size { (received[place] != sent[place]) == (place == at) }
 }
 
+proof fn slip_changes_checksum(code: [u8], other: [u8], at: Int) {
+  require code.size <= longest_code and differs_only_at(code, other, at)
+  claim checksum(other) != checksum(code)
+
+  sum_differs_at(range_list(0, code.size), at, i => weight(code, i), i => weight(other, i))
+}
+
+pub proof fn refuses_any_cut(lineup: [Runner], received: Str) {
+  require 1 <= lineup.size <= most_runners
+  require received.size < ticket_for(lineup).size and ticket_for(lineup).starts_with(received)
+  claim read_ticket(received) is none
+
+  spec code = encode(lineup)
+  spec check = "{checksum(code.bytes)}"
+  codes.has_only_digits(code)
+  prove check.size <= 7
+  if received.cut('-') is (before, some(part)) {
+    prove before == check
+    cut_lowers_checksum(code.bytes, part.bytes)
+  } else {
+    prove received.size <= check.size
+  }
+}
+
 pub proof fn refuses_any_slip(lineup: [Runner], received: Str, at: Int) {
   require 1 <= lineup.size <= most_runners
   require differs_only_at(ticket_for(lineup).bytes, received.bytes, at)
   claim read_ticket(received) is none
+
+  spec code = encode(lineup)
+  spec check = "{checksum(code.bytes)}"
+  codes.has_only_digits(code)
+  prove 1 <= check.size <= 7
+  if received.cut('-') is (before, some(rest)) {
+    codes.has_only_digits(rest)
+    if before.size == check.size {
+      if at < check.size {
+        prove rest == code and before != check
+      } else {
+        prove before == check
+        slip_changes_checksum(code.bytes, rest.bytes, at - check.size - 1)
+      }
+    } else {
+      prove rest.size % 9 != 0
+    }
+  } else {
+    prove received.size % 9 != 0
+  }
 }
