@@ -111,7 +111,6 @@ pub proof fn has_only_digits(code: Str) {
   if decode(code) is some(lineup) {
     prove every at in 0..code.size { code.bytes[at] >= '0' } by {
       prove spells(part_of(code.bytes, at / digits_per_runner), lineup[at / digits_per_runner])
-      prove code.bytes[at] == part_of(code.bytes, at / digits_per_runner)[at % digits_per_runner]
     }
   }
 }

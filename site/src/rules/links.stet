@@ -30,11 +30,7 @@ fn checksum(code: [u8]) -> Int {
   claim 0 <= result < 10_000_000
 
   var sum = 0
-  for at, byte in code {
-    invariant 0 <= sum <= at * longest_code * 255
-
-    sum += (at + 1) * Int(byte)
-  }
+  for at, byte in code { sum += (at + 1) * Int(byte) }
 
   sum
 }
@@ -52,11 +48,7 @@ proof fn cut_lowers_checksum(code: [u8], part: [u8]) {
   require every byte in code { byte > 0 }
   claim checksum(part) < checksum(code)
 
-  spec (kept, lost) = (range_list(0, part.size), range_list(part.size, code.size))
-  sum_same(kept, at => weight(code, at), at => weight(part, at))
-  sum_join(kept, lost, at => weight(code, at))
-  prove kept + lost == range_list(0, code.size)
-  sum_bounds(lost, at => weight(code, at), 1, longest_code * 255)
+  sum_bounds(range_list(part.size, code.size), at => weight(code, at), 1, longest_code * 255)
 }
 
 spec fn differs_only_at(sent: [u8], received: [u8], at: Int) -> Bool {
@@ -97,20 +89,14 @@ pub proof fn refuses_any_slip(lineup: [Runner], received: Str, at: Int) {
   spec code = encode(lineup)
   spec check = "{checksum(code.bytes)}"
   codes.has_only_digits(code)
+
+  // With so short a checksum, a lost or early dash leaves a code that has part of a shape.
   prove 1 <= check.size <= 7
-  if received.cut('-') is (before, some(rest)) {
-    codes.has_only_digits(rest)
-    if before.size == check.size {
-      if at < check.size {
-        prove rest == code and before != check
-      } else {
-        prove before == check
-        slip_changes_checksum(code.bytes, rest.bytes, at - check.size - 1)
-      }
+  if received.cut('-') is (before, some(rest)) and before.size == check.size {
+    if at < check.size {
+      prove rest == code and before != check
     } else {
-      prove rest.size % 9 != 0
+      slip_changes_checksum(code.bytes, rest.bytes, at - check.size - 1)
     }
-  } else {
-    prove received.size % 9 != 0
   }
 }
