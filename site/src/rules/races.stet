@@ -28,6 +28,8 @@ pub fn Race.is_finished(self) -> Bool {
 // The verdict is on the film itself, once it's complete. It's the score that the preview was given.
 pub fn Race.verdict(self, target: Silhouette) -> Score? {
   claim result == if @is_finished() { some(score_photo(preview(@lineup), target)) } else { none }
+  claim never panics
+  claim terminates
 
   // A finished film is the preview, so their scores are the same.
   proof matches_preview(self)
