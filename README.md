@@ -9,15 +9,22 @@ It's written in Stet. Stet's pages are experimental, and this one has only been 
     stet test --thorough --scripts    # needs Node 22.15 or later, and Chromium
     stet release                      # writes the site to site/dist
 
+## Questions for the owner
+
+- **Should work outlast a crash?** It's in the browser's ordinary storage, so a browser that's killed can lose its last saves, up to a minute's worth. Stet has a storage area that survives this, but everyone's saved work would have to be moved there.
+- **Should Undo outlast leaving a screen?** Today it doesn't, so a Reset, or a shape removed in the studio, is final after that. A best photograph stays in the gallery but can't be opened again to work on.
+- **May a challenge be dealt with a medal already won?** Shapes are dealt to fixed places, so it can be: one grid of twelve large discs starts at 87%. The studio could warn the sender.
+- **Should the photograph's columns have hard edges on the screen?** The canvas has one exact column for each tick, and the browser smooths it as it scales it to fit. Without smoothing, columns would be sharp but of uneven widths.
+
 ## How to play
 
 - Choose one of the gallery's twelve pictures. Its gray silhouette is the target.
-- Drag a shape on the photograph to set its **lane** and **start**. The sliders set those too, and its **speed**, **spin** and **tilt**. **Hint** moves one slider for you, and costs nothing.
+- Drag a shape on the photograph to set its **lane** and **start**. The sliders set those too, and its **speed**, **spin** and **tilt**. **Hint** moves one slider for you, and costs nothing. Shapes of one kind and size may take each other's places, whatever their colors.
 - Slide the marker under the photograph to see the track at any column's tick.
 - **Run the race** to watch the photograph develop and have it judged. An overlap of 70% wins bronze, 85% silver and 95% gold. Once you have a medal, your best photograph hangs in the gallery.
 - **Make your own** opens the studio, where you can race up to twelve shapes and send the picture to a friend as a challenge.
 
-Work is kept in the browser, and a raced photograph can be saved as a PNG. Press ? for the keys.
+Work is kept in the browser at each change, and a raced photograph can be saved as a PNG. Press ? for the keys.
 
 ## Its rules
 
@@ -27,26 +34,30 @@ These are about the plain functions in site/src/rules. No proof says what the pa
 
 - **Each column shows exactly what covered the slit at one numbered tick.** Each row of it has the frontmost shape that was over the slit then, and is blank only if none was (`camera.stet`). A shape waits clear of the slit, and then moves and turns steadily (`runners.stet`). Which points it covers, and what each notch is worth, are only tested.
 - **The preview and the raced result are identical.** A race's film is always the preview's first columns, and at the finish it's all of them, however the race was paused, rewound or skipped. Only a finished race has a verdict, which is the preview's score (`races.stet`). Painting the film is only tested.
-- **Every target can be made with the shapes and settings offered.** A target is the photograph of a lineup, whether it's the gallery's or a friend's, and you're dealt that lineup's shapes. From any settings, moving just the sliders that are offered reaches the target's photograph, and scores 100%. Spin and Tilt are withheld from a disc or a ring, and couldn't have changed the photograph (`puzzles.stet`). That the page's sliders are those is only tested.
+- **Every target can be made with the shapes and settings offered.** A target is the photograph of a lineup, whether it's the gallery's or a friend's, and you're dealt that lineup's shapes. From any settings, moving just the sliders that are offered reaches the target's photograph, and scores 100%. A slider that's withheld couldn't have changed the photograph (`puzzles.stet`). That those are Spin and Tilt for a disc or a ring, that the page offers the rest, and that the deal doesn't give the answer away, are only tested.
 - **A photograph is judged by overlap alone.** Its score is the area that it shares with the target, out of the area that either covers, rounded down to a tenth of a percent. It's 100% exactly when the silhouettes are the same, and the shapes' colors and order make no difference (`judge.stet`, `puzzles.stet`).
 - **A link or saved work gives back the lineup that it was made from,** for any one to twelve shapes. A code is read only if it's exactly what some such lineup is written as (`codes.stet`). That a code means the same in a later version is only tested.
+- **A link that's cut short anywhere in its ticket, or has one character of it mistyped as another letter or digit, is refused.** The ticket is what follows `#challenge/`, and begins with a checksum. The first version's links have none, and still open (`links.stet`).
 - **Entering a race never loses a best photograph, or replaces it with a worse one.** A race with the picture's shapes takes the record if there's none or it scores more, and the other pictures' records stay as they were (`bests.stet`). Keeping the records in the browser is only tested.
 - Photographing, racing and scoring a lineup always end, and never panic. Dealing shapes and reading a code never panic either.
 
 ### Only tested
 
 - **The geometry.** Whole photographs are compared with a separate model in real numbers, for the gallery, for generated lineups, and for every notch of speed, spin and tilt. The model lets a point within 0.013 rows of an edge fall either way, so the gallery's photographs also have checksums.
-- **The painting.** For one lineup that has every shape and color, every pixel is read back from the preview, the finished race, the saved PNG and a friend's target. The gallery's cards, the outlines and a part-run film are read at sampled points. So is the track, which is painted with smooth curves.
+- **The painting.** For one lineup that has every shape and color, every pixel of the canvas is read back from the preview, the finished race, the saved PNG and a friend's target. The gallery's cards, the outlines and a part-run film are read at sampled points. So is the track, which is painted with smooth curves.
 - **The page's wiring.** Each of the gallery's targets, and a challenge with a spinning disc and ring, is made with the page's own sliders, and each slider stops at every notch. The verdict and the record are of the lineup that was raced, even if another tab changes the work.
 - **Old links and saved work.** The first version's codes are written out for every shape, color and size, for the ends of each setting, and for each picture. If one of those tests fails, mend the code and not the test, since people have these codes.
-- That hints lead to a perfect picture, that no picture is dealt with a medal already won, and dragging and Undo.
+- **Hints** lead to a perfect picture, move as few sliders as any way of reaching the target's settings would, and never empty a place that's filled.
+- **Two tabs.** If another tab saves over a record in the instant that it's won, the tab that won it saves it again.
+- That no gallery picture is dealt with a medal already won, dragging and Undo, and that the tools don't move when they're used.
 
-Three conditions are `tested claim`s, which tests and development builds check after every event, and a release doesn't. A puzzle's lineup always has its target's shapes, the studio's has from one to twelve, and a race on show is always of the lineup that's being worked on.
+Four conditions are `tested claim`s, which tests and development builds check after every event, and a release doesn't. A puzzle's lineup always has its target's shapes, the studio's has from one to twelve, a race on show is always of the lineup that's being worked on, and that lineup is always the one that was last given to the storage.
 
 ### Not guaranteed
 
-- A code has no checksum. A link that's cut exactly between two shapes, or mistyped into another valid code, opens a different picture.
-- A browser has no lock on its storage, so if two tabs finish races within a few milliseconds of each other, one record may be lost.
+- One of the first version's links opens a different picture if it's cut between two shapes or mistyped into another valid code. Several mistakes in a newer link can cancel out.
+- A record that another tab saves over is lost if its own tab closes in that same instant.
+- If the browser's storage is full, the page says that it couldn't save, and the work is lost on leaving its screen.
 
 ## What the brief left open
 
