@@ -9,22 +9,26 @@ It's written in Stet. Stet's pages are experimental, and this one has only been 
     stet test --thorough --scripts    # needs Node 22.15 or later, and Chromium
     stet release                      # writes the site to site/dist
 
-## Questions for the owner
-
-- **Should work outlast a crash?** It's in the browser's ordinary storage, so a browser that's killed can lose its last saves, up to a minute's worth. Stet has a storage area that survives this, but everyone's saved work would have to be moved there.
-- **Should Undo outlast leaving a screen?** Today it doesn't, so a Reset, or a shape removed in the studio, is final after that. A best photograph stays in the gallery but can't be opened again to work on.
-- **May a challenge be dealt with a medal already won?** Shapes are dealt to fixed places, so it can be: one grid of twelve large discs starts at 87%. The studio could warn the sender.
-- **Should the photograph's columns have hard edges on the screen?** The canvas has one exact column for each tick, and the browser smooths it as it scales it to fit. Without smoothing, columns would be sharp but of uneven widths.
-
 ## How to play
 
 - Choose one of the gallery's twelve pictures. Its gray silhouette is the target.
 - Drag a shape on the photograph to set its **lane** and **start**. The sliders set those too, and its **speed**, **spin** and **tilt**. **Hint** moves one slider for you, and costs nothing. Shapes of one kind and size may take each other's places, whatever their colors.
 - Slide the marker under the photograph to see the track at any column's tick.
 - **Run the race** to watch the photograph develop and have it judged. An overlap of 70% wins bronze, 85% silver and 95% gold. Once you have a medal, your best photograph hangs in the gallery.
+- **Back to my best** restores the lineup that holds the record, as one step to undo.
 - **Make your own** opens the studio, where you can race up to twelve shapes and send the picture to a friend as a challenge.
 
 Work is kept in the browser at each change, and a raced photograph can be saved as a PNG. Press ? for the keys.
+
+## The album
+
+It's on the front page, under the gallery.
+
+- **My pictures** has everything that you've made in the studio, newest made first. Each has its own address, and can be renamed, duplicated or deleted. **Make your own** opens the newest. If there's none it opens a lotus, which joins the album once it's changed. The studio's work from before the album is the oldest picture.
+- **A name** has up to 40 characters, and spaces at its ends are dropped. An empty one reads "Untitled". A link carries its picture's name, and a challenge with none is "A challenge".
+- **Challenges** has each sound link that you've opened, newest added first, with a record like the gallery's. Links with the same lineup are one challenge. A named link renames it, and an unnamed one leaves its name. A challenge shares nothing with a gallery picture that has its lineup.
+- **Deleting** asks first, and erases the work and the record for good. A tab that has it open says so and shows the front page, and so does a deleted picture's address.
+- Making, changing or deleting one picture or challenge never changes another, or the gallery, whichever tab does it. With full storage the page warns, and loses nothing that's already kept.
 
 ## Its rules
 
@@ -53,8 +57,12 @@ These are about the plain functions in site/src/rules. No proof says what the pa
 
 Four conditions are `tested claim`s, which tests and development builds check after every event, and a release doesn't. A puzzle's lineup always has its target's shapes, the studio's has from one to twelve, a race on show is always of the lineup that's being worked on, and that lineup is always the one that was last given to the storage.
 
-### Not guaranteed
+### Limits
 
+- A browser that crashes or is killed may lose its last saves, up to a minute's worth.
+- Undo ends with its screen, so a Reset, or a shape removed in the studio, is final after that.
+- A challenge may be dealt with a medal already won. One grid of twelve large discs starts at 87%.
+- The canvas has one exact column for each tick, and the browser smooths them as it scales it to fit.
 - One of the first version's links opens a different picture if it's cut between two shapes or mistyped into another valid code. Several mistakes in a newer link can cancel out.
 - A record that another tab saves over is lost if its own tab closes in that same instant.
 - If the browser's storage is full, the page says that it couldn't save, and the work is lost on leaving its screen.
