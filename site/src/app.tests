@@ -25,7 +25,7 @@ test "the demonstration can be paused, and otherwise goes round again" {
   tab.set_frame_rate(5)
   tab.click("Pause")
   wait(5s)
-  expect tab.is_visible("Tick 380")
+  expect tab.is_visible("Tick 450")
   tab.click("Resume")
   wait(4s)
   expect tab.is_visible("Tick 599")
@@ -37,7 +37,7 @@ test "the demonstration stands still for someone who wants less motion" {
   tab.set_reduced_motion(true)
   tab.visit("/")
   wait(1s)
-  expect tab.is_visible("Tick 380") and tab.is_visible("Resume")
+  expect tab.is_visible("Tick 450") and tab.is_visible("Resume")
 }
 
 test "a card opens its picture, with the target under the plain shapes" {

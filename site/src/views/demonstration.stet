@@ -5,8 +5,8 @@ import ./stage { Stage }
 import ../rules/solutions { horse }
 import ../state/playback { playback }
 
-// The first race is joined halfway, so that there's something to see at once.
-const opening_tick = 380
+// The first race is joined when the photograph is plainly a horse, and the track plainly isn't.
+const opening_tick = 450
 
 pub view Demonstration() {
   var is_paused = Window.matches_media("(prefers-reduced-motion: reduce)")
