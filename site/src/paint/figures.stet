@@ -26,7 +26,7 @@ pub fn paint_badge(pen: CanvasRenderingContext2D, runner: Runner) {
   pen.clear_rect(0, 0, badge_size, badge_size)
   pen.translate(badge_size / 2, badge_size / 2)
   pen.scale(scale, scale)
-  paint(pen, runner, "#ffffffa0", 2.0 / scale)
+  paint(pen, runner, "#000000a0", 2.0 / scale)
 }
 
 fn trace_shape(pen: CanvasRenderingContext2D, shape: Shape, radius: F64) {

@@ -3,9 +3,10 @@
 .shapes, .tools { display: flex; flex-wrap: wrap; align-items: center; gap: 0.3rem }
 .tools { justify-content: end; min-height: calc(2.75rem + 8px); margin-inline-start: auto }
 
-.shapes button { padding: 2px; border: 2px solid transparent; border-radius: var(--radius); background: #2b3345 }
-.shapes button:hover { background: #394560 }
-.shapes button[aria-pressed="true"] { border-color: var(--primary); background: #394560 }
+/* The shapes' colors were chosen to show on paper, and coal is lost on anything dark. */
+.shapes button { padding: 1px; border: 3px solid transparent; border-radius: var(--radius); background: #d3ccbe padding-box }
+.shapes button:hover { background-color: var(--paper) }
+.shapes button[aria-pressed="true"] { border-color: var(--primary); background-color: var(--paper); box-shadow: inset 0 0 0 1px var(--card) }
 
 .sliders { display: grid; grid-template-columns: repeat(auto-fit, minmax(8.5rem, 1fr)); gap: 0.6rem 1.5rem }
 .slider { display: grid; grid-template-columns: auto 1fr; align-content: start; gap: 0.15rem }
