@@ -52,6 +52,15 @@ canvas.shape { display: block; width: 2.75rem; height: 2.75rem }
 .result h2 { font: 700 1.9rem/1.1 var(--font-heading) }
 .result :is(h2, p) { margin: 0 }
 .result .row { justify-content: center }
+
+/* On a small track the verdict is set smaller, so that it stays within it. */
+@container (max-width: 24rem) {
+  .result { gap: 0.4rem; padding: 0.4rem; font-size: 0.85rem }
+  .result h2 { font-size: 1.3rem }
+  .result .row { --gap: 0.4rem }
+  .result :is(button, .button) { padding-inline: 0.5rem; font-size: 0.8rem }
+}
+
 .race-button { min-width: 9.5rem }
 
 /* The note takes the same room when it's empty, so that a hint moves no button or slider. */

@@ -19,6 +19,11 @@
 .medal { display: grid; place-items: center; width: 4rem; height: 4rem; border-radius: 50%; background: var(--medal); color: #221a08 }
 .medal :global(svg) { width: 2.2rem; height: 2.2rem }
 
+@container (max-width: 24rem) {
+  .medal { width: 2.5rem; height: 2.5rem }
+  .medal :global(svg) { width: 1.5rem; height: 1.5rem }
+}
+
 @media (max-width: 44rem) {
   .score { flex: 1 1 12rem; width: auto; font-size: 0.8rem }
   .overlap { font-size: 1.1rem }

@@ -15,7 +15,7 @@ figcaption {
 figcaption strong { color: var(--foreground) }
 .clock { color: var(--primary-text); font-family: ui-monospace, monospace }
 .cursor { position: absolute; inset-block: 0; width: 1px; background: var(--slit); pointer-events: none }
-.arena { position: relative }
+.arena { position: relative; container-type: inline-size }
 .slit-note { margin: 0.5rem 0 0; color: var(--muted-foreground); font-size: 0.8rem; text-align: center }
 
 .ruler { position: relative; height: 2.3rem }
@@ -60,8 +60,13 @@ figcaption strong { color: var(--foreground) }
 
 .ruler input::-moz-range-thumb { width: 16px; height: 16px; border: 0; background: var(--primary) }
 
-/* On a phone the two are stacked, and the sliders come between them until a race is run. */
+/* On a phone the two are stacked. */
 @media (max-width: 44rem) {
   .stage { display: contents }
-  .adjusting figure:last-child { order: 1 }
+}
+
+/* If there's the height, the photograph stays in sight as the page is scrolled to the sliders. */
+@media (max-width: 44rem) and (max-aspect-ratio: 2 / 3) {
+  .pinned figure:first-child { position: sticky; top: 0; z-index: 1; background: var(--background) }
+  :global(:root):has(.pinned) { scroll-padding-top: calc(60vw + 4rem) }
 }

@@ -11,11 +11,12 @@ pub view Stage(
   tick: Int,
   caption: Str,
   selected: Int? = none,
+  is_pinned: Bool = false,
   on.seek: Int,
   announcement: view(),
   children: view(),
 ) {
-  <div class="stage" class.adjusting={selected is not none}>
+  <div class="stage" class.pinned={is_pinned}>
     <figure>
       <figcaption><strong>"The photograph"</strong><span>{caption}</span></figcaption>
       <div class="paper">

@@ -21,6 +21,7 @@ pub view Workbench(work: editor, player: playback, target: Silhouette?, children
     tick={player.tick}
     caption={caption(player.race)}
     selected={if player.race is none { work.selected } else { none }}
+    is_pinned={true}
     on.seek={player.seek(value)}
   >
     view announcement() {

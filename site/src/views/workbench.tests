@@ -89,3 +89,37 @@ test "a race's film ends at the tick that's on show, even after it's rewound" {
     expect photo_at(tab, tick, row) != "blank" and photo_at(tab, tick + 1, row) == "blank"
   }
 }
+
+test "the verdict stays within the track, on a screen of any width" {
+  set_time_limit(120s)
+  tab = open_tab("/#saucer")
+  if each(true, false) { make_saucer(tab) }
+  tab.click("Run the race")
+  tab.type("Tick", "599")
+  for width in [320, 390, 704, 705, 720, 820, 960, 1024, 1280] {
+    tab.resize(width, 900)
+    track = tab.bounding_box(css(".track"))
+    for box in tab.bounding_boxes(css(".result, .result *")) {
+      expect box.y > track.y - 1.0 and box.y + box.height < track.y + track.height + 1.0
+      expect box.x > track.x - 1.0 and box.x + box.width < track.x + track.width + 1.0
+    }
+  }
+}
+
+test "on a phone, the track and the sliders stay where they are through a race" {
+  tab = open_tab(each("/#saucer", "/#studio"))
+  tab.resize(390, 800)
+  before = tab.bounding_boxes(css(".track, .panel"))
+  tab.click("Run the race")
+  expect tab.bounding_boxes(css(".track, .panel")) == before
+  tab.type("Tick", "599")
+  expect tab.bounding_boxes(css(".track, .panel")) == before
+}
+
+test "on a phone, the photograph stays in sight above the sliders" {
+  tab = open_tab("/#horse")
+  tab.resize(390, 800)
+  tab.scroll_by(css("h1"), 0.0, 2000.0)
+  (photo, panel) = (tab.bounding_box(css(".film")), tab.bounding_box(css(".panel")))
+  expect photo.y >= 0.0 and photo.y + photo.height < panel.y and panel.y + panel.height <= 800.0
+}
