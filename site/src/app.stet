@@ -2,6 +2,7 @@
 import router
 import widgets/toasts
 import ./rules/links { challenge_prefix, read_ticket }
+import ./rules/names { challenge_title }
 import ./rules/pictures { Picture, solution }
 import ./state/records
 import ./views/home { Home }
@@ -38,11 +39,11 @@ view Screen(fragment: Str) {
 }
 
 view Challenge(ticket: Str) {
-  if read_ticket(ticket) is some(lineup) {
+  if read_ticket(ticket) is some(sent) {
     <Puzzle
-      title="A challenge"
+      title={challenge_title(sent.name)}
       tip="Someone made this picture from these very shapes. Can you?"
-      solution={lineup}
+      solution={sent.lineup}
       next={none}
     />
   } else {

@@ -9,6 +9,8 @@ const digits = "0123456789abcdefghijklmnopqrstuvwxyzABCDEFGHIJKLMNOPQRSTUVWXYZ"
 const digits_per_runner = 9
 pub const longest_code = most_runners * digits_per_runner
 
+pub spec fn is_alphanumeric(byte: u8) -> Bool { byte is '0'..='9' | 'a'..='z' | 'A'..='Z' }
+
 spec fn spells(written: [u8], runner: Runner) -> Bool {
   written.size == digits_per_runner
     and every place in 0..digits_per_runner { written[place] == digits[numbers_of(runner)[place]] }
@@ -102,14 +104,14 @@ pub proof fn reads_back(lineup: [Runner]) {
   claim decode(encode(lineup)) == some(lineup)
 }
 
-// A code that can be read has no dash, nor anything else that comes before "0".
+// A code that can be read has only ASCII letters and digits, and so no dash.
 pub proof fn has_only_digits(code: Str) {
   claim if decode(code) is not none {
-    every at in 0..code.size { code.bytes[at] >= '0' }
+    every at in 0..code.size { is_alphanumeric(code.bytes[at]) }
   }
 
   if decode(code) is some(lineup) {
-    prove every at in 0..code.size { code.bytes[at] >= '0' } by {
+    prove every at in 0..code.size { is_alphanumeric(code.bytes[at]) } by {
       prove spells(part_of(code.bytes, at / digits_per_runner), lineup[at / digits_per_runner])
     }
   }

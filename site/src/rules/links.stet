@@ -1,54 +1,85 @@
-// A challenge's link has this prefix after its "#", and then a ticket, which holds the lineup.
+// A challenge's link has this prefix after its "#", and then a ticket, which holds the lineup and
+// its name. People have three kinds of ticket: "CODE", "CHECKSUM-CODE" and "nCHECKSUM-CODE-NAME".
+import codec
 import ./codes { decode, encode, longest_code, most_runners }
+import ./names { Name }
 import ./runners { Runner }
 
 pub const challenge_prefix = "challenge/"
 
-// The checksum comes first, so that a ticket which is cut short never looks like a bare code.
-pub fn ticket_for(lineup: [Runner]) -> Text {
-  require 1 <= lineup.size <= most_runners
+// No code begins with this, so a long name's checksum can't be taken for one when it's cut short.
+const named_mark = "n"
 
-  code = encode(lineup)
-  "{checksum(code.bytes)}-{code}"
+pub data Challenge { lineup: List<Runner>, name: Name = "" }
+
+pub fn ticket_for(sent: Challenge) -> Text {
+  require 1 <= sent.lineup.size <= most_runners
+
+  if sent.name.is_empty() { return seal(encode(sent.lineup)) }
+  "{named_mark}{seal(named_body(sent))}"
 }
 
-// The first version's tickets were bare codes, and people still have them.
-pub fn read_ticket(ticket: Str) -> List<Runner>? {
+fn named_body(sent: Challenge) -> Text { "{encode(sent.lineup)}-{codec.hex(sent.name)}" }
+
+pub fn read_ticket(ticket: Str) -> Challenge? {
   claim never panics
 
-  (check, some(code)) = ticket.cut('-') else return decode(ticket)
-  lineup = try decode(code)
-  if check == "{checksum(code.bytes)}" { lineup } else { none }
+  if ticket.strip_prefix(named_mark) is some(sealed) { return read_named(try unseal(sealed)) }
+  code = if ticket.has('-') { try unseal(ticket) } else { ticket }
+  Challenge { lineup: try decode(code) }
 }
 
-spec fn weight(code: [u8], at: Int) -> Int { (at + 1) * code[at] }
+fn read_named(body: Str) -> Challenge? {
+  (code, some(written)) = body.cut('-') else return none
+  name = try codec.from_hex(written)
+  Challenge { lineup: try decode(code), name: try Name.of(try name.utf8()) }
+}
 
-// Later places weigh more, so it also notices two characters that are swapped.
-fn checksum(code: [u8]) -> Int {
-  require code.size <= longest_code
-  claim result == range_list(0, code.size).sum(at => weight(code, at))
-  claim 0 <= result < 10_000_000
+// The checksum comes first, so that a ticket which is cut short never looks like a bare code.
+fn seal(body: Str) -> Text { "{checksum(body.bytes)}-{body}" }
 
-  var sum = 0
-  for at, byte in code { sum += (at + 1) * Int(byte) }
+fn unseal(sealed: Str) -> Str? {
+  (check, some(body)) = sealed.cut('-') else return none
+  if check == "{checksum(body.bytes)}" { body } else { none }
+}
+
+spec fn weight(body: [u8], at: Int) -> Int { (at + 1) * body[at] }
+
+// Later places weigh more, so it also notices two characters that are swapped. It's wide enough
+// for any text, since a character can have any number of bytes.
+fn checksum(body: [u8]) -> i128 {
+  claim result == range_list(0, body.size).sum(at => weight(body, at))
+  claim 0 <= result <= 255 * body.size * body.size
+  claim if body.size <= longest_code { result < 10_000_000 }
+
+  var sum: i128 = 0
+  for at, byte in body { sum += i128(at + 1) * byte }
 
   sum
 }
 
-pub proof fn opens_as_sent(lineup: [Runner]) {
-  require 1 <= lineup.size <= most_runners
-  claim read_ticket(ticket_for(lineup)) == some(lineup)
-  claim read_ticket(encode(lineup)) == some(lineup)
+pub proof fn opens_as_sent(sent: Challenge) {
+  require 1 <= sent.lineup.size <= most_runners
+  claim read_ticket(ticket_for(sent)) == some(sent)
+  claim read_ticket(encode(sent.lineup)) == some(Challenge { lineup: sent.lineup })
 
-  codes.has_only_digits(encode(lineup))
+  codes.has_only_digits(encode(sent.lineup))
 }
 
-proof fn cut_lowers_checksum(code: [u8], part: [u8]) {
-  require part.size < code.size <= longest_code and part == code[..part.size]
-  require every byte in code { byte > 0 }
-  claim checksum(part) < checksum(code)
+// Chat programs leave such a link whole.
+pub proof fn has_plain_characters(sent: Challenge) {
+  require 1 <= sent.lineup.size <= most_runners
+  claim every byte in ticket_for(sent).bytes { codes.is_alphanumeric(byte) or byte == '-' }
 
-  sum_bounds(range_list(part.size, code.size), at => weight(code, at), 1, longest_code * 255)
+  codes.has_only_digits(encode(sent.lineup))
+}
+
+proof fn cut_lowers_checksum(body: [u8], part: [u8]) {
+  require part.size < body.size and part == body[..part.size]
+  require every byte in body { byte > 0 }
+  claim checksum(part) < checksum(body)
+
+  sum_bounds(range_list(part.size, body.size), at => weight(body, at), 1, body.size * 255)
 }
 
 spec fn differs_only_at(sent: [u8], received: [u8], at: Int) -> Bool {
@@ -57,46 +88,110 @@ spec fn differs_only_at(sent: [u8], received: [u8], at: Int) -> Bool {
     and every place in 0..sent.size { (received[place] != sent[place]) == (place == at) }
 }
 
-proof fn slip_changes_checksum(code: [u8], other: [u8], at: Int) {
-  require code.size <= longest_code and differs_only_at(code, other, at)
-  claim checksum(other) != checksum(code)
+proof fn slip_changes_checksum(body: [u8], other: [u8], at: Int) {
+  require differs_only_at(body, other, at)
+  claim checksum(other) != checksum(body)
 
-  sum_differs_at(range_list(0, code.size), at, i => weight(code, i), i => weight(other, i))
+  sum_differs_at(range_list(0, body.size), at, i => weight(body, i), i => weight(other, i))
 }
 
-pub proof fn refuses_any_cut(lineup: [Runner], received: Str) {
-  require 1 <= lineup.size <= most_runners
-  require received.size < ticket_for(lineup).size and ticket_for(lineup).starts_with(received)
-  claim read_ticket(received) is none
+proof fn cut_breaks_seal(body: Str, received: Str) {
+  require every byte in body.bytes { byte > 0 }
+  require received.size < seal(body).size and seal(body).starts_with(received)
+  claim unseal(received) is none
 
-  spec code = encode(lineup)
-  spec check = "{checksum(code.bytes)}"
-  codes.has_only_digits(code)
-  prove check.size <= 7
   if received.cut('-') is (before, some(part)) {
-    prove before == check
-    cut_lowers_checksum(code.bytes, part.bytes)
-  } else {
-    prove received.size <= check.size
+    prove before == "{checksum(body.bytes)}"
+    cut_lowers_checksum(body.bytes, part.bytes)
   }
 }
 
-pub proof fn refuses_any_slip(lineup: [Runner], received: Str, at: Int) {
-  require 1 <= lineup.size <= most_runners
-  require differs_only_at(ticket_for(lineup).bytes, received.bytes, at)
+// Only a slip that moves the first dash can get past the checksum.
+proof fn slip_breaks_seal(body: Str, received: Str, at: Int) {
+  require differs_only_at(seal(body).bytes, received.bytes, at)
+
+  spec dash = "{checksum(body.bytes)}".size
+  claim unseal(received) is none or at == dash or (at < dash and received.bytes[at] == '-')
+
+  if received.cut('-') is (before, some(rest)) and before.size == dash {
+    if at < dash {
+      prove rest == body and before != "{checksum(body.bytes)}"
+    } else {
+      slip_changes_checksum(body.bytes, rest.bytes, at - dash - 1)
+    }
+  }
+}
+
+pub proof fn refuses_any_cut(sent: Challenge, received: Str) {
+  require 1 <= sent.lineup.size <= most_runners
+  require received.size < ticket_for(sent).size and ticket_for(sent).starts_with(received)
   claim read_ticket(received) is none
 
-  spec code = encode(lineup)
-  spec check = "{checksum(code.bytes)}"
+  spec code = encode(sent.lineup)
   codes.has_only_digits(code)
+  if sent.name.is_empty() {
+    prove "{checksum(code.bytes)}".size <= 7
+    cut_breaks_seal(code, received)
+  } else if received.strip_prefix(named_mark) is some(sealed) {
+    cut_breaks_seal(named_body(sent), sealed)
+  }
+}
 
-  // With so short a checksum, a lost or early dash leaves a code that has part of a shape.
-  prove 1 <= check.size <= 7
-  if received.cut('-') is (before, some(rest)) and before.size == check.size {
-    if at < check.size {
-      prove rest == code and before != check
-    } else {
-      slip_changes_checksum(code.bytes, rest.bytes, at - check.size - 1)
-    }
+proof fn needs_mark(received: Str, first: Int, second: Int) {
+  require 0 <= first < second < received.size and not received.starts_with(named_mark)
+  require received.bytes[first] == '-' and received.bytes[second] == '-'
+  claim read_ticket(received) is none
+
+  if received.cut('-') is (before, some(rest)) {
+    prove rest.bytes[second - before.size - 1] == '-'
+    codes.has_only_digits(rest)
+  }
+}
+
+proof fn refuses_unnamed_slip(code: Str, received: Str, at: Int) {
+  require decode(code) is not none and differs_only_at(seal(code).bytes, received.bytes, at)
+  claim read_ticket(received) is none
+
+  spec dash = "{checksum(code.bytes)}".size
+  codes.has_only_digits(code)
+  slip_breaks_seal(code, received, at)
+
+  // With so short a checksum, a lost dash leaves a code that has part of a shape.
+  prove code.size <= longest_code
+  prove 1 <= dash <= 7
+  if received.strip_prefix(named_mark) is some(sealed) {
+    prove at == 0 and sealed.cut('-').1 == some(code)
+  } else if at < dash and received.bytes[at] == '-' {
+    needs_mark(received, at, dash)
+  } else if at == dash {
+    prove not received.has('-')
+  }
+}
+
+proof fn refuses_named_slip(sent: Challenge, sealed: Str, at: Int) {
+  require 1 <= sent.lineup.size <= most_runners
+  require differs_only_at(seal(named_body(sent)).bytes, sealed.bytes, at)
+  claim if unseal(sealed) is some(body) { read_named(body) is none }
+
+  codes.has_only_digits(encode(sent.lineup))
+  slip_breaks_seal(named_body(sent), sealed, at)
+
+  // A lost dash leaves a body with no name, and an early one leaves a dash in the name.
+  if unseal(sealed) is some(body) and body.cut('-') is (_, some(written)) { prove written.has('-') }
+}
+
+pub proof fn refuses_any_slip(sent: Challenge, received: Str, at: Int) {
+  require 1 <= sent.lineup.size <= most_runners
+  require differs_only_at(ticket_for(sent).bytes, received.bytes, at)
+  claim read_ticket(received) is none
+
+  spec code = encode(sent.lineup)
+  if sent.name.is_empty() {
+    refuses_unnamed_slip(code, received, at)
+  } else if received.strip_prefix(named_mark) is some(sealed) {
+    refuses_named_slip(sent, sealed, at - 1)
+  } else {
+    spec dash = 1 + "{checksum(named_body(sent).bytes)}".size
+    needs_mark(received, dash, dash + 1 + code.size)
   }
 }

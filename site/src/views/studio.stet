@@ -7,7 +7,7 @@ import ./controls { Controls }
 import ./frame { Frame }
 import ./workbench { Workbench }
 import ../rules/codes { decode, encode, most_runners }
-import ../rules/links { challenge_prefix, ticket_for }
+import ../rules/links { Challenge, challenge_prefix, ticket_for }
 import ../rules/runners { Color, Runner, largest_radius, smallest_radius }
 import ../rules/shapes { Shape }
 import ../rules/solutions
@@ -103,7 +103,7 @@ view Outfit(work: editor) {
 view ShareDialog(lineup: List<Runner>, on.close) {
   var notice = ""
   var page_address = "{window.location.origin}{window.location.pathname}"
-  live link = "{@page_address}#{challenge_prefix}{ticket_for(lineup)}"
+  live link = "{@page_address}#{challenge_prefix}{ticket_for(Challenge { lineup })}"
 
   action copy_link() {
     skip if running

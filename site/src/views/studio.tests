@@ -90,7 +90,7 @@ test "the link to a full studio has all of its shapes, as they are now" {
   slide(tab, "Lane", 9)
   made[0].lane = 9
   tab.click("Challenge a friend")
-  expect tab.value("Link").cut('#').1 == "challenge/{ticket_for(made)}"
+  expect tab.value("Link").cut('#').1 == "challenge/{ticket_for(Challenge { lineup: made })}"
 }
 
 test "every pixel of a friend's target is the sender's photograph" {
