@@ -26,6 +26,7 @@ view Screen(fragment: Str) {
       title={picture.title}
       tip={picture.tip}
       solution={solution(picture)}
+      best={records.best_lineup(picture)}
       next={picture.next()}
       on.raced={records.enter(picture, value)}
     />
@@ -44,6 +45,7 @@ view Challenge(ticket: Str) {
       title={challenge_title(sent.name)}
       tip="Someone made this picture from these very shapes. Can you?"
       solution={sent.lineup}
+      best={none}
       next={none}
     />
   } else {

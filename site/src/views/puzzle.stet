@@ -20,6 +20,7 @@ pub view Puzzle(
   title: Str,
   tip: Str,
   solution: List<Runner>,
+  best: List<Runner>?,
   next: Picture?,
   on.raced: List<Runner>,
 ) {
@@ -61,6 +62,13 @@ pub view Puzzle(
       <small class="hint-note" role="status">{@hint_note}</small>
       <button disabled={@score == perfect} on.click={give_hint()}>
         <Icon name={icons.lightbulb}/>"Hint"
+      </button>
+      <button
+        class="ghost"
+        disabled={best is none or best == @work.lineup}
+        on.click={if best is some(lineup) { @work.replace_lineup(lineup, @work.selected) }}
+      >
+        <Icon name={icons.medal}/>"Back to my best"
       </button>
       <button
         class="ghost"

@@ -1,5 +1,5 @@
 import test_tabs { BrowserTab, css, open_tab, wait }
-import ../looking { make_saucer, overlap, run_race, set_like, slide }
+import ../looking { make_saucer, overlap, readings, run_race, set_like, slide }
 import ../rules/pictures { solution }
 import ../rules/runners { Setting }
 import ../rules/shapes { Shape }
@@ -86,4 +86,29 @@ test "every way of changing the work calls a race off" {
   expect tab.is_visible("Developing")
   tab.click(each("Undo", "Redo", "Hint", "Reset"))
   expect not tab.is_visible("Developing") and tab.is_visible("Run the race")
+}
+
+test "Back to my best restores every shape of the record, as one step to undo" {
+  tab = open_tab("/#saucer")
+  make_saucer(tab)
+  expect tab.is_disabled("Back to my best")
+  run_race(tab)
+  expect tab.is_disabled("Back to my best")
+  tab.click("Reset")
+  dealt = overlap(tab)
+  tab.reload()
+  tab.click("Back to my best")
+  expect overlap(tab) == "100%" and tab.is_disabled("Back to my best")
+  tab.click("Undo")
+  expect overlap(tab) == dealt and tab.is_disabled("Undo") and tab.is_enabled("Back to my best")
+  tab.visit("/#horse")
+  expect tab.is_disabled("Back to my best")
+}
+
+test "a race that wins no medal is still a best to go back to" {
+  tab = open_tab("/#saucer")
+  run_race(tab)
+  slide(tab, "Lane", 20)
+  tab.click("Back to my best")
+  expect readings(tab) == "1×, none, none, 13, tick 65"
 }
