@@ -32,6 +32,41 @@ canvas.track { display: block; width: 100%; height: auto; border-radius: 4px }
 .top-bar h1 { font-size: 1.7rem }
 .top-bar p { margin: 0 }
 
+main > h2, main > section h2 { font-size: 1.6rem }
+
+/* A name may be one long word, and may have marks that pile up over other things. */
+.name { min-width: 0; overflow: hidden; overflow-wrap: anywhere; white-space: pre-wrap }
+
+.cards {
+  display: grid;
+  grid-template-columns: repeat(auto-fill, minmax(min(15rem, 40vw), 1fr));
+  gap: 1rem;
+  margin: 0 0 2rem;
+  padding: 0;
+  list-style: none;
+}
+
+.cards a {
+  display: flex;
+  flex-wrap: wrap;
+  align-items: baseline;
+  justify-content: space-between;
+  gap: 0.5rem;
+  height: 100%;
+  padding: 0.5rem;
+  border: 1px solid var(--border);
+  border-radius: var(--radius);
+  background: var(--card);
+  color: inherit;
+  text-decoration: none;
+}
+
+.cards a:hover { border-color: var(--primary) }
+.cards li { margin: 0 }
+.cards .paper { width: 100% }
+.cards small { color: var(--muted-foreground) }
+.cards .won { padding: 0 0.5rem; border-radius: 1rem; background: var(--medal); color: #221a08; font-weight: 600 }
+
 .panel {
   display: grid;
   gap: 0.9rem;

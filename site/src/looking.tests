@@ -109,3 +109,14 @@ pub fn first_misprint(tab: BrowserTab, name: Str, expected: Colors) -> (Int, Int
 
   none
 }
+
+pub const egg: List<Runner> = [Runner(:disc, 40, :red, speed: -3)]
+
+// The names on the cards under "My pictures".
+pub fn picture_names(tab: BrowserTab) -> List<Text> { tab.texts(css(".pictures .name")) }
+
+// Opens a picture by its place on the front page, counting from 1, and gives its address.
+pub fn open_picture(tab: BrowserTab, place: Int) -> Text {
+  tab.click(css(".pictures li:nth-child({place}) a"))
+  tab.address()
+}

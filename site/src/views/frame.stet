@@ -46,7 +46,7 @@ pub view Frame(
   <main on.keydown={if @listener.press(event, commands) is some(shortcut) { run(shortcut) }}>
     <header class="top-bar">
       <a class="button ghost" href="#"><Icon name={icons.arrow_left}/>"Gallery"</a>
-      <hgroup><h1>{title}</h1><p>{tip}</p></hgroup>
+      <hgroup><h1 class="name" dir="auto">{title}</h1><p>{tip}</p></hgroup>
       <button class="ghost icon" aria-label="Help" on.click={run(:help)}>
         <Icon name={icons.info}/>
       </button>

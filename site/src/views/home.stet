@@ -1,5 +1,6 @@
 // The front page, with a race to watch and the gallery of pictures to make.
 import icons { Icon }
+import ./album { Album }
 import ./canvases { Film, Guide }
 import ./demonstration { Demonstration }
 import ../rules/camera { preview }
@@ -32,9 +33,10 @@ pub view Home() {
     </header>
     <Demonstration/>
     <h2>"The gallery"</h2>
-    <ul class="gallery">
+    <ul class="gallery cards">
       for picture in Picture.all { <Card picture={picture}/> }
     </ul>
+    <Album/>
   </main>
 }
 

@@ -6,23 +6,25 @@ import widgets/dialog
 import ./controls { Controls }
 import ./frame { Frame }
 import ./workbench { Workbench }
-import ../rules/codes { decode, encode, most_runners }
+import ../rules/codes { encode, most_runners }
 import ../rules/links { Challenge, challenge_prefix, ticket_for }
+import ../rules/names { Name, picture_title }
 import ../rules/runners { Color, Runner, largest_radius, smallest_radius }
 import ../rules/shapes { Shape }
-import ../rules/solutions
+import ../state/album
 import ../state/editor { editor }
 import ../state/playback { playback }
 
-pub view Studio() {
+pub view Studio(entry: album.entry) {
   var is_sharing = false
-  live draft = storage.slot("studio", "", on.outside_change: @work.adopt(@saved))
-  live saved: List<Runner> = decode(@draft.value) else solutions.lotus
+  live draft = storage.slot(entry.work_key, "", on.outside_change: @work.adopt(@saved))
+  live saved: List<Runner> = album.lineup_in(@draft.value)
+  live name: Name = entry.label?.name else ""
   live player = playback()
   live work = editor(
     @saved,
     on.touch: @player.preview_at(value.crossing_tick()),
-    on.keep: @draft.set(encode(value)),
+    on.keep: if entry.keep() { @draft.set(encode(value)) },
   )
 
   // A code can't be read back unless this holds.
@@ -32,8 +34,8 @@ pub view Studio() {
   tested claim @saved == @work.lineup
 
   <Frame
-    title="The studio"
-    tip="Make anything you like, from up to {most_runners} shapes."
+    title={picture_title(@name)}
+    tip="In the studio you can make anything you like, from up to {most_runners} shapes."
     work={@work}
     player={@player}
   >

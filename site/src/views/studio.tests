@@ -3,6 +3,7 @@ import ../looking {
   first_misprint, jumble, opaque, open_studio, overlap, photo_at, readings, set_like, slide,
 }
 import ../rules/camera { nobody, preview }
+import ../rules/solutions
 
 with test_tabs
 
@@ -29,7 +30,7 @@ test "there are from one to twelve shapes, and Undo follows them" {
 }
 
 test "a tab copes when another removes the shape that it has selected" {
-  tab = open_tab("/#studio")
+  tab = open_studio(solutions.lotus)
   other = open_tab("/#studio")
   other.click("Shape 3: yellow triangle")
   tab.click("Remove")

@@ -1,0 +1,111 @@
+// Keeps the album in the browser. Each change reads the storage afresh, since another tab may have
+// changed it.
+import json
+import page
+import widgets/toasts
+import ../rules/codes { decode, encode }
+import ../rules/items { Item, Label, first_picture, item_labeled, time_to_add }
+import ../rules/names { Name }
+import ../rules/runners { Runner }
+import ../rules/solutions
+
+pub data OwnPicture { key id: Text, name: Name, lineup: List<Runner> }
+
+pub fn pictures() -> List<OwnPicture> {
+  newest_first().filter_map(((item, label)) => {
+    :picture(id) = item
+    some(OwnPicture { id, name: label.name, lineup: lineup_in(code_at(item.work_key())) })
+  })
+}
+
+// A picture is the opening one until it has work of its own.
+pub fn lineup_in(work: Str) -> List<Runner> { decode(work) else solutions.lotus }
+
+fn newest_first() -> List<(Item, Label)> {
+  var items = Storage.keys(:local).filter_map(key => item_labeled(key))
+  if not items.has(first_picture) { items.push(first_picture) }
+  labeled = items.filter_map(item => label_of(item).map(label => (item, label)))
+  labeled.sorted_by(((_, label)) => label.added_at).reversed()
+}
+
+// A damaged label costs an item only its name and its place.
+fn label_of(item: Item) -> Label? {
+  if Storage.get(:local, item.label_key()) is some(text) {
+    return json.try_decode<Label>(text) else Label {}
+  }
+
+  if item == first_picture and decode(code_at(item.work_key())) is not none {
+    Label {}
+  } else {
+    none
+  }
+}
+
+// Reads what a slot has saved.
+fn code_at(key: Str) -> Text {
+  json.try_decode<Text>(Storage.get(:local, key) else return "") else ""
+}
+
+// Gives the new picture's id, or none if there's no room for it.
+pub fn add_picture(name: Name, lineup: [Runner]) -> Text? {
+  id = page.uuid()
+  item = Item.picture(id)
+  if save(item.work_key(), json.encode(encode(lineup))) and add(item, name) { return id }
+  erase(item)
+  none
+}
+
+fn add(item: Item, name: Name) -> Bool {
+  added_at = time_to_add(Clock.now().ms(), newest_first().map(((_, label)) => label))
+  save(item.label_key(), json.encode(Label { name, added_at }))
+}
+
+fn erase(item: Item) {
+  for key in [item.label_key(), item.work_key()] { _ = Storage.set(:local, key, none) }
+}
+
+fn save(key: Str, text: Str) -> Bool {
+  is_saved = Storage.set(:local, key, text)
+  if not is_saved { warn() }
+  is_saved
+}
+
+const warning_time = 10s
+
+// A drag tries to save many times, and one warning does for them all.
+action warn() {
+  skip if running
+
+  toasts.show(
+    "The album couldn't be saved. This browser's storage may be full.",
+    kind: :error,
+    duration: warning_time,
+  )
+
+  await sleep(warning_time)
+}
+
+// The item that a screen has open. One that may be new isn't missed until it has been in the album.
+pub helper entry(item: Item, may_be_new: Bool, on.join) {
+  pub var label = label_of(item)
+  pub var is_gone = @label is none and not may_be_new
+  pub live work_key = item.work_key()
+
+  // Call this before each save, and don't save unless it gives true.
+  pub fn keep() -> Bool {
+    look_again()
+    if @is_gone { return false }
+    if @label is none and add(item, "") {
+      look_again()
+      on.join()
+    }
+
+    true
+  }
+
+  fn look_again() {
+    found = label_of(item)
+    if found is none and @label is not none { @is_gone = true }
+    @label = found
+  }
+}
