@@ -35,7 +35,7 @@ canvas.track { display: block; width: 100%; height: auto; border-radius: 4px }
 main > h2, main > section h2 { font-size: 1.6rem }
 
 /* A name may be one long word, and may have marks that pile up over other things. */
-.name { min-width: 0; overflow: hidden; overflow-wrap: anywhere; white-space: pre-wrap }
+.name, dialog h2 { min-width: 0; overflow: hidden; overflow-wrap: anywhere; white-space: pre-wrap }
 
 .cards {
   display: grid;

@@ -1,6 +1,7 @@
 // The address's fragment chooses the screen, so the site works on any static host.
 import page
 import router
+import widgets/dialog
 import widgets/toasts
 import ./rules/items { picture_prefix }
 import ./rules/links { challenge_prefix, read_ticket }
@@ -11,6 +12,9 @@ import ./state/records
 import ./views/home { Home }
 import ./views/puzzle { Puzzle }
 import ./views/studio { Studio }
+
+// Nothing in the album is deleted without asking.
+claim before album.delete(_) { dialog.confirm returned true }
 
 // This is the fragment, except that "studio" stands for a picture. So the opening picture's screen,
 // with its drag and its Undo, carries on when it joins the album and gets an address.
@@ -39,6 +43,7 @@ task scroll_to_top {
 
 view Page() {
   <Screen key={@place} fragment={@place}/>
+  <dialog.ConfirmDialog/>
   <toasts.ToastList/>
 }
 

@@ -120,3 +120,20 @@ pub fn open_picture(tab: BrowserTab, place: Int) -> Text {
   tab.click(css(".pictures li:nth-child({place}) a"))
   tab.address()
 }
+
+// `button` is "Rename" in the studio, or a card's.
+pub fn rename(tab: BrowserTab, button: Str, name: Str) {
+  tab.click(button)
+  tab.type("Name", name)
+  tab.click("Save")
+}
+
+pub fn delete(tab: BrowserTab, name: Str) {
+  tab.click("Delete {name}")
+  tab.click(css("dialog button", text: "Delete"))
+}
+
+// All that the browser has saved.
+pub fn everything(tab: BrowserTab) -> Map<Text, Text?> {
+  Map.of(tab.stored_keys(:local), key => (key, tab.stored(:local, key)))
+}

@@ -2,6 +2,7 @@
 // changed it.
 import json
 import page
+import storage
 import widgets/toasts
 import ../rules/codes { decode, encode }
 import ../rules/items { Item, Label, first_picture, item_labeled, time_to_add }
@@ -55,6 +56,20 @@ pub fn add_picture(name: Name, lineup: [Runner]) -> Text? {
   none
 }
 
+pub fn duplicate(id: Str) {
+  original = pictures().first_where(picture => picture.id == id) else return
+  _ = add_picture(original.name, original.lineup)
+}
+
+pub fn rename(item: Item, name: Name) {
+  label = label_of(item) else return
+  if label.name != name {
+    _ = save(item.label_key(), json.encode(Label { ..label, name }))
+  }
+}
+
+pub fn delete(item: Item) { erase(item) }
+
 fn add(item: Item, name: Name) -> Bool {
   added_at = time_to_add(Clock.now().ms(), newest_first().map(((_, label)) => label))
   save(item.label_key(), json.encode(Label { name, added_at }))
@@ -90,6 +105,7 @@ pub helper entry(item: Item, may_be_new: Bool, on.join) {
   pub var label = label_of(item)
   pub var is_gone = @label is none and not may_be_new
   pub live work_key = item.work_key()
+  live other_tabs = storage.watch("", on.outside_change: look_again())
 
   // Call this before each save, and don't save unless it gives true.
   pub fn keep() -> Bool {
@@ -103,9 +119,20 @@ pub helper entry(item: Item, may_be_new: Bool, on.join) {
     true
   }
 
+  pub fn set_name(name: Name) {
+    rename(item, name)
+    look_again()
+  }
+
   fn look_again() {
     found = label_of(item)
-    if found is none and @label is not none { @is_gone = true }
+    if found is none and @label is not none {
+      @is_gone = true
+
+      // This tab may have saved in the instant that another was deleting.
+      erase(item)
+    }
+
     @label = found
   }
 }

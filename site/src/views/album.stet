@@ -2,8 +2,11 @@
 import icons { Icon }
 import router
 import storage
+import widgets/dialog
 import ./canvases { Film }
+import ./renaming { RenameDialog }
 import ../rules/camera { preview }
+import ../rules/items { Item }
 import ../rules/names { picture_title }
 import ../rules/runners { Runner }
 import ../state/album { OwnPicture }
@@ -21,7 +24,7 @@ pub view Album() {
     router.push("#picture/{id}")
   }
 
-  <section class="pictures" aria-labelledby="pictures">
+  <section class="pictures" aria-labelledby="pictures" tabindex="-1">
     <header class="row">
       <h2 id="pictures">"My pictures"</h2>
       <button class="end" on.click={start_picture()}><Icon name={icons.plus}/>"New picture"</button>
@@ -32,19 +35,70 @@ pub view Album() {
       </p>
     } else {
       <ul class="cards">
-        for picture in @pictures { <PictureCard picture={picture}/> }
+        for picture in @pictures {
+          <PictureCard picture={picture} on.change={read_again()}/>
+        }
       </ul>
     }
   </section>
 }
 
-view PictureCard(picture: OwnPicture) {
+view PictureCard(picture: OwnPicture, on.change) {
+  var is_renaming = false
+  live item = Item.picture(picture.id)
+  live title: Text = picture_title(picture.name)
+
   <li>
     <a href="#picture/{picture.id}">
       <div class="paper">
         <Film photo={preview(picture.lineup)} lineup={picture.lineup} label="Your photograph"/>
       </div>
-      <strong class="name" dir="auto">{picture_title(picture.name)}</strong>
+      <strong class="name" dir="auto">{@title}</strong>
     </a>
+    <div class="actions">
+      <button class="ghost small" aria-label="Rename {@title}" on.click={@is_renaming = true}>
+        "Rename"
+      </button>
+      <button
+        class="ghost small"
+        aria-label="Duplicate {@title}"
+        on.click={
+          album.duplicate(picture.id)
+          on.change()
+        }
+      >
+        "Duplicate"
+      </button>
+      <DeleteButton item={@item} title={@title} loss="The picture" on.delete={on.change()}/>
+    </div>
+    if @is_renaming {
+      <RenameDialog
+        name={picture.name}
+        on.rename={
+          album.rename(@item, value)
+          on.change()
+        }
+        on.close={@is_renaming = false}
+      />
+    }
   </li>
+}
+
+view DeleteButton(item: Item, title: Str, loss: Str, on.delete) {
+  action ask() {
+    skip if running
+
+    is_agreed = await dialog.confirm(
+      "Delete “{title}”?",
+      detail: "{loss} will be gone for good.",
+      accept: "Delete",
+      is_destructive: true,
+    )
+
+    if not is_agreed { return }
+    album.delete(item)
+    await on.delete()
+  }
+
+  <button class="ghost small" aria-label="Delete {title}" on.click={ask()}>"Delete"</button>
 }

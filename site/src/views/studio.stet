@@ -5,6 +5,7 @@ import storage
 import widgets/dialog
 import ./controls { Controls }
 import ./frame { Frame }
+import ./renaming { RenameDialog }
 import ./workbench { Workbench }
 import ../rules/codes { encode, most_runners }
 import ../rules/links { Challenge, challenge_prefix, ticket_for }
@@ -17,21 +18,30 @@ import ../state/playback { playback }
 
 pub view Studio(entry: album.entry) {
   var is_sharing = false
+  var is_renaming = false
   live draft = storage.slot(entry.work_key, "", on.outside_change: @work.adopt(@saved))
   live saved: List<Runner> = album.lineup_in(@draft.value)
   live name: Name = entry.label?.name else ""
   live player = playback()
-  live work = editor(
-    @saved,
-    on.touch: @player.preview_at(value.crossing_tick()),
-    on.keep: if entry.keep() { @draft.set(encode(value)) },
-  )
+  live work =
+    editor(@saved, on.touch: @player.preview_at(value.crossing_tick()), on.keep: keep(value))
 
   // A code can't be read back unless this holds.
   tested claim 1 <= @work.lineup.size <= most_runners
 
   // The page can be left at any moment, even in the middle of a drag or a slide.
   tested claim @saved == @work.lineup
+
+  fn keep(lineup: [Runner]) {
+    if entry.keep() { @draft.set(encode(lineup)) }
+  }
+
+  // A name is a change too, so it brings the opening picture into the album.
+  fn rename(wanted: Name) {
+    if wanted == @name { return }
+    if entry.label is none { keep(@work.lineup) }
+    entry.set_name(wanted)
+  }
 
   <Frame
     title={picture_title(@name)}
@@ -40,12 +50,21 @@ pub view Studio(entry: album.entry) {
     player={@player}
   >
     view beside_title() {
+      <button class="ghost" on.click={@is_renaming = true}>
+        <Icon name={icons.pencil}/>"Rename"
+      </button>
       <button on.click={@is_sharing = true}><Icon name={icons.link}/>"Challenge a friend"</button>
     }
     <Workbench work={@work} player={@player} target={none}><h2>"A photo finish!"</h2></Workbench>
     <Controls work={@work}><Outfit work={@work}/></Controls>
     if @is_sharing {
-      <ShareDialog lineup={@work.lineup} on.close={@is_sharing = false}/>
+      <ShareDialog
+        sent={Challenge { lineup: @work.lineup, name: @name }}
+        on.close={@is_sharing = false}
+      />
+    }
+    if @is_renaming {
+      <RenameDialog name={@name} on.rename={rename(value)} on.close={@is_renaming = false}/>
     }
   </Frame>
 }
@@ -102,10 +121,10 @@ view Outfit(work: editor) {
   </button>
 }
 
-view ShareDialog(lineup: List<Runner>, on.close) {
+view ShareDialog(sent: Challenge, on.close) {
   var notice = ""
   var page_address = "{window.location.origin}{window.location.pathname}"
-  live link = "{@page_address}#{challenge_prefix}{ticket_for(Challenge { lineup })}"
+  live link = "{@page_address}#{challenge_prefix}{ticket_for(sent)}"
 
   action copy_link() {
     skip if running
