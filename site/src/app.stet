@@ -3,18 +3,21 @@ import page
 import router
 import widgets/dialog
 import widgets/toasts
-import ./rules/items { picture_prefix }
-import ./rules/links { challenge_prefix, read_ticket }
-import ./rules/names { challenge_title }
+import ./rules/codes { encode }
+import ./rules/items { gallery_work_key, picture_prefix }
+import ./rules/links { Challenge, challenge_prefix, read_ticket }
 import ./rules/pictures { Picture, solution }
 import ./state/album
 import ./state/records
+import ./views/challenge { SentChallenge }
 import ./views/home { Home }
 import ./views/puzzle { Puzzle }
 import ./views/studio { Studio }
 
 // Nothing in the album is deleted without asking.
 claim before album.delete(_) { dialog.confirm returned true }
+
+const deleted_challenge = "deleted-challenge"
 
 // This is the fragment, except that "studio" stands for a picture. So the opening picture's screen,
 // with its drag and its Undo, carries on when it joins the album and gets an address.
@@ -53,30 +56,24 @@ view Screen(fragment: Str) {
       title={picture.title}
       tip={picture.tip}
       solution={solution(picture)}
+      work_key={gallery_work_key(picture)}
       best={records.best_lineup(picture)}
       next={picture.next()}
       on.raced={records.enter(picture, value)}
     />
   } else if fragment.strip_prefix(challenge_prefix) is some(ticket) {
-    <Challenge ticket={ticket}/>
+    if read_ticket(ticket) is some(sent) {
+      // Once it's deleted the link has to leave the address, or a reload would add it again.
+      <SentChallenge sent={sent} on.gone={router.replace("#{deleted_challenge}")}/>
+    } else {
+      <HomeInstead reason="That challenge's link is damaged. Ask for it to be sent again."/>
+    }
+  } else if fragment == deleted_challenge {
+    <HomeInstead reason="That challenge is gone. It was deleted in another tab."/>
   } else if fragment.strip_prefix(picture_prefix) is some(id) {
     <OwnPicture id={id}/>
   } else {
     <Home/>
-  }
-}
-
-view Challenge(ticket: Str) {
-  if read_ticket(ticket) is some(sent) {
-    <Puzzle
-      title={challenge_title(sent.name)}
-      tip="Someone made this picture from these very shapes. Can you?"
-      solution={sent.lineup}
-      best={none}
-      next={none}
-    />
-  } else {
-    <HomeInstead reason="That challenge's link is damaged. Ask for it to be sent again."/>
   }
 }
 

@@ -137,3 +137,9 @@ pub fn delete(tab: BrowserTab, name: Str) {
 pub fn everything(tab: BrowserTab) -> Map<Text, Text?> {
   Map.of(tab.stored_keys(:local), key => (key, tab.stored(:local, key)))
 }
+
+// Whether a card's canvas is inked at some columns of its middle row.
+pub fn inked(tab: BrowserTab, canvas: Str, columns: [Int]) -> List<Bool> {
+  scale = tab.bounding_box(css(canvas)).width / 400.0
+  columns.map(column => tab.color_at(css(canvas), F64(column) * scale, 120.0 * scale).a == 255)
+}

@@ -1,7 +1,7 @@
 // The best lineup that has been raced for each picture. Only lineups are kept, and they're judged
 // afresh, so a score always belongs to the photograph that's shown with it.
 import json { Json }
-import ./codes { encode }
+import ./codes { encode, most_runners }
 import ./pictures { Picture, solution }
 import ./puzzles { has_same_shapes, restore, score_of }
 import ./runners { Runner }
@@ -41,9 +41,30 @@ pub fn Best.enter(edit self, picture: Picture, raced: List<Runner>) {
   if @is_record(picture, raced) { @codes[picture.name] = encode(raced) }
 }
 
-// Other shapes can't hold a record, since it would be ignored when it was read back.
 pub fn Best.is_record(self, picture: Picture, raced: [Runner]) -> Bool {
-  if not has_same_shapes(raced, solution(picture)) { return false }
-  holder = @lineup(picture) else return true
-  score_of(raced, solution(picture)) > score_of(holder, solution(picture))
+  beats(raced, @lineup(picture), solution(picture))
+}
+
+// Other shapes can't hold a record, since it would be ignored when it was read back.
+pub fn beats(raced: [Runner], held: List<Runner>?, model: [Runner]) -> Bool {
+  if not has_same_shapes(raced, model) { return false }
+  holder = held else return true
+  score_of(raced, model) > score_of(holder, model)
+}
+
+// A challenge's record is kept by itself, as a code. This gives that code after a race.
+pub fn record_after(record: Str, raced: List<Runner>, model: [Runner]) -> Text {
+  require 1 <= model.size <= most_runners
+
+  spec held = restore(record, model)
+  spec wins = has_same_shapes(raced, model)
+    and not (held is some(holder) and score_of(holder, model) >= score_of(raced, model))
+  claim if wins { restore(result, model) == raced } else { result == record }
+
+  // No race loses a challenge's best photograph, or replaces it with a worse one.
+  claim if held is some(holder) {
+    restore(result, model) is some(kept) and score_of(kept, model) >= score_of(holder, model)
+  }
+
+  if beats(raced, restore(record, model), model) { encode(raced) } else { record }
 }

@@ -1,9 +1,12 @@
 // The things in the album, and the keys that they're stored under. Each has keys of its own, so
 // that saving one can't overwrite another, even from two tabs in the same instant.
 import json { Json }
+import ./codes { encode }
 import ./names { Name }
+import ./pictures { Picture, solution }
 
-pub type Item = picture(id: Text)
+// A challenge is known by its lineup's code, whichever link it came in.
+pub type Item = picture(id: Text) | challenge(code: Text)
 
 // An item is in the album for as long as it has a label. `added_at` is in milliseconds.
 pub data Label { name: Name = "", added_at: Int = 0 }
@@ -14,22 +17,52 @@ pub const picture_prefix = "picture/"
 // The studio had just one picture before there was an album. Its work is still where it was.
 pub const first_picture = Item.picture("first")
 
+// The gallery's records are all under one key.
+pub const gallery_records_key = "best"
+
+pub fn gallery_work_key(picture: Picture) -> Text { "draft/{encode(solution(picture))}" }
+
 pub fn Item.label_key(self) -> Text {
   match self {
     :picture(id) => "{picture_prefix}{id}"
+    :challenge(code) => "challenge/{code}"
   }
 }
 
+// A challenge's work is where it was before there was an album, unless that key is the gallery's.
 pub fn Item.work_key(self) -> Text {
   match self {
     :picture(id) => if self == first_picture { "studio" } else { "studio/{id}" }
+    :challenge(code) => {
+      key = "draft/{code}"
+      is_taken = Picture.all.any(picture => gallery_work_key(picture) == key)
+      if is_taken { "challenge-{key}" } else { key }
+    }
+  }
+}
+
+pub fn record_key(code: Str) -> Text { "best/{code}" }
+
+// The label comes first, so that other tabs hear that an item is gone before they lose its work.
+pub fn Item.keys(self) -> List<Text> {
+  match self {
+    :picture(_) => [@label_key(), @work_key()]
+    :challenge(code) => [@label_key(), @work_key(), record_key(code)]
+  }
+}
+
+pub proof fn shares_no_key(item: Item, other: Item, picture: Picture) {
+  claim every key in item.keys() { item == other or not other.keys().has(key) }
+  claim every key in item.keys() {
+    key != gallery_work_key(picture) and key != gallery_records_key
   }
 }
 
 pub fn item_labeled(key: Str) -> Item? {
   claim every item: Item { (result == item) == (key == item.label_key()) }
 
-  :picture(try key.strip_prefix(picture_prefix))
+  if key.strip_prefix(picture_prefix) is some(id) { return :picture(id) }
+  :challenge(try key.strip_prefix("challenge/"))
 }
 
 // What's added comes before all the rest, even if the clock has been put back.

@@ -5,8 +5,9 @@ import page
 import storage
 import widgets/toasts
 import ../rules/codes { decode, encode }
-import ../rules/items { Item, Label, first_picture, item_labeled, time_to_add }
+import ../rules/items { Item, Label, first_picture, item_labeled, record_key, time_to_add }
 import ../rules/names { Name }
+import ../rules/puzzles { restore }
 import ../rules/runners { Runner }
 import ../rules/solutions
 
@@ -14,8 +15,23 @@ pub data OwnPicture { key id: Text, name: Name, lineup: List<Runner> }
 
 pub fn pictures() -> List<OwnPicture> {
   newest_first().filter_map(((item, label)) => {
-    :picture(id) = item
+    :picture(id) = item else return none
     some(OwnPicture { id, name: label.name, lineup: lineup_in(code_at(item.work_key())) })
+  })
+}
+
+pub data KeptChallenge { key code: Text, name: Name, lineup: List<Runner>, best: List<Runner>? }
+
+pub fn challenges() -> List<KeptChallenge> {
+  newest_first().filter_map(((item, label)) => {
+    :challenge(code) = item else return none
+    lineup = try decode(code)
+    KeptChallenge {
+      code,
+      name: label.name,
+      lineup,
+      best: restore(code_at(record_key(code)), lineup),
+    }
   })
 }
 
@@ -76,7 +92,7 @@ fn add(item: Item, name: Name) -> Bool {
 }
 
 fn erase(item: Item) {
-  for key in [item.label_key(), item.work_key()] { _ = Storage.set(:local, key, none) }
+  for key in item.keys() { _ = Storage.set(:local, key, none) }
 }
 
 fn save(key: Str, text: Str) -> Bool {
@@ -101,7 +117,7 @@ action warn() {
 }
 
 // The item that a screen has open. One that may be new isn't missed until it has been in the album.
-pub helper entry(item: Item, may_be_new: Bool, on.join) {
+pub helper entry(item: Item, may_be_new: Bool, first_name: Name = "", on.join) {
   pub var label = label_of(item)
   pub var is_gone = @label is none and not may_be_new
   pub live work_key = item.work_key()
@@ -111,7 +127,7 @@ pub helper entry(item: Item, may_be_new: Bool, on.join) {
   pub fn keep() -> Bool {
     look_again()
     if @is_gone { return false }
-    if @label is none and add(item, "") {
+    if @label is none and add(item, first_name) {
       look_again()
       on.join()
     }

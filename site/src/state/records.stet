@@ -1,12 +1,15 @@
-// Keeps each picture's best lineup in the browser.
+// Keeps the best lineup for each of the gallery's pictures, and each challenge, in the browser.
 import storage
-import ../rules/bests { Best }
+import ./album
+import ../rules/bests { Best, beats, record_after }
+import ../rules/codes { encode }
+import ../rules/items { gallery_records_key, record_key }
 import ../rules/judge { medal_for }
 import ../rules/pictures { Picture, solution }
-import ../rules/puzzles { score_of }
+import ../rules/puzzles { restore, score_of }
 import ../rules/runners { Runner }
 
-live saved = storage.slot("best", Best(), on.outside_change: enter_again())
+live saved = storage.slot(gallery_records_key, Best(), on.outside_change: enter_again())
 var raced_in_this_tab = Best()
 
 pub fn best_lineup(picture: Picture) -> List<Runner>? { @saved.value.lineup(picture) }
@@ -29,5 +32,38 @@ fn enter_again() {
   for picture in Picture.all {
     lineup = @raced_in_this_tab.lineup(picture) else continue
     if @saved.value.is_record(picture, lineup) { enter(picture, lineup) }
+  }
+}
+
+// The record of the challenge that a screen has open. It's entered again as the gallery's are.
+pub helper challenge_record(entry: album.entry, model: List<Runner>) {
+  live record = storage.slot(record_key(encode(model)), "", on.outside_change: restore_own())
+  pub live lineup = restore(@record.value, model)
+
+  // This tab's best race, and when the challenge that it was raced on had been added.
+  var own: List<Runner>? = none
+  var added_at: Int? = none
+
+  pub fn enter_race(raced: List<Runner>) {
+    if not entry.keep() { return }
+    if beats(raced, own_best(), model) { @own = raced }
+    @added_at = entry.label?.added_at
+    save(@own else return)
+  }
+
+  // A challenge that was deleted, and opened again, starts with no record.
+  fn own_best() -> List<Runner>? {
+    if @added_at is none or @added_at == entry.label?.added_at { @own } else { none }
+  }
+
+  fn restore_own() {
+    if @record.found is none { @own = none }
+    if @own is none or not entry.keep() { return }
+    if own_best() is some(raced) and beats(raced, @lineup, model) { save(raced) }
+  }
+
+  fn save(raced: List<Runner>) {
+    target = copy model
+    @record.change(it => it = record_after(it, raced, target))
   }
 }

@@ -4,20 +4,26 @@ import router
 import storage
 import widgets/dialog
 import ./canvases { Film }
+import ./cards { PuzzleCard }
 import ./renaming { RenameDialog }
 import ../rules/camera { preview }
 import ../rules/items { Item }
-import ../rules/names { picture_title }
+import ../rules/links { Challenge, ticket_for }
+import ../rules/names { challenge_title, picture_title }
 import ../rules/runners { Runner }
-import ../state/album { OwnPicture }
+import ../state/album { KeptChallenge, OwnPicture }
 
 const single_shape: List<Runner> = [Runner(:square, 40, :blue)]
 
 pub view Album() {
   var pictures = album.pictures()
+  var challenges = album.challenges()
   live other_tabs = storage.watch("", on.outside_change: read_again())
 
-  fn read_again() { @pictures = album.pictures() }
+  fn read_again() {
+    @pictures = album.pictures()
+    @challenges = album.challenges()
+  }
 
   fn start_picture() {
     id = album.add_picture("", single_shape) else return
@@ -37,6 +43,20 @@ pub view Album() {
       <ul class="cards">
         for picture in @pictures {
           <PictureCard picture={picture} on.change={read_again()}/>
+        }
+      </ul>
+    }
+  </section>
+  <section class="challenges" aria-labelledby="challenges" tabindex="-1">
+    <h2 id="challenges">"Challenges"</h2>
+    if @challenges.is_empty() {
+      <p class="empty">
+        "You have no challenges yet. Open a friend's link, and it will be kept here."
+      </p>
+    } else {
+      <ul class="cards">
+        for challenge in @challenges {
+          <ChallengeCard challenge={challenge} on.change={read_again()}/>
         }
       </ul>
     }
@@ -81,6 +101,25 @@ view PictureCard(picture: OwnPicture, on.change) {
         on.close={@is_renaming = false}
       />
     }
+  </li>
+}
+
+// Its link has no name, so that opening it never takes back a later one.
+view ChallengeCard(challenge: KeptChallenge, on.change) {
+  live title: Text = challenge_title(challenge.name)
+
+  <li>
+    <a href="#challenge/{ticket_for(Challenge { lineup: challenge.lineup })}">
+      <PuzzleCard title={@title} model={challenge.lineup} best={challenge.best}/>
+    </a>
+    <div class="actions">
+      <DeleteButton
+        item={:challenge(challenge.code)}
+        title={@title}
+        loss="Your work on it and your record"
+        on.delete={on.change()}
+      />
+    </div>
   </li>
 }
 

@@ -1,5 +1,7 @@
 import test_tabs { BrowserTab, css, open_blank_tab, open_tab, role }
-import ../looking { delete, everything, open_picture, picture_names, readings, rename, slide }
+import ../looking {
+  delete, everything, inked, open_picture, picture_names, readings, rename, slide,
+}
 
 with test_tabs
 
@@ -9,12 +11,6 @@ fn open_with_old_egg() -> BrowserTab {
   tab.store(:local, "studio", `"0E2o404cc"`)
   tab.visit("/")
   tab
-}
-
-// Whether a card's canvas is inked at some columns of its middle row.
-fn inked(tab: BrowserTab, canvas: Str, columns: [Int]) -> List<Bool> {
-  scale = tab.bounding_box(css(canvas)).width / 400.0
-  columns.map(column => tab.color_at(css(canvas), F64(column) * scale, 120.0 * scale).a == 255)
 }
 
 test "the studio's earlier work is the first picture, with its photograph" {

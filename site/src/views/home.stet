@@ -1,7 +1,7 @@
 // The front page, with a race to watch and the gallery of pictures to make.
 import icons { Icon }
 import ./album { Album }
-import ./canvases { Film, Guide }
+import ./cards { PuzzleCard }
 import ./demonstration { Demonstration }
 import ../rules/camera { preview }
 import ../rules/judge { medal_for, percent }
@@ -34,31 +34,18 @@ pub view Home() {
     <Demonstration/>
     <h2>"The gallery"</h2>
     <ul class="gallery cards">
-      for picture in Picture.all { <Card picture={picture}/> }
+      for picture in Picture.all {
+        <li>
+          <a href="#{picture.name}">
+            <PuzzleCard
+              title={picture.title}
+              model={solution(picture)}
+              best={records.best_lineup(picture)}
+            />
+          </a>
+        </li>
+      }
     </ul>
     <Album/>
   </main>
-}
-
-// A card shows the gray target until a medal is won, and then the player's own photograph.
-view Card(picture: Picture) {
-  live model = solution(picture)
-  live best = records.best_lineup(picture)
-  live score = @best.map(lineup => score_of(lineup, @model)) else 0
-
-  <li>
-    <a href="#{picture.name}">
-      if @best is some(lineup) and medal_for(@score) is some(medal) {
-        <div class="paper"><Film photo={preview(lineup)} lineup={lineup} label="Your best"/></div>
-        <strong>{picture.title}</strong>
-        <small class="won {medal.name}">"{medal.label}, {percent(@score)}"</small>
-      } else {
-        <div class="paper">
-          <Guide silhouette={silhouette_of(@model)} look={:filled("#b3ab9c")} name="target"/>
-        </div>
-        <strong>{picture.title}</strong>
-        <small>"{@model.size} shapes"</small>
-      }
-    </a>
-  </li>
 }

@@ -1,5 +1,5 @@
 import test_tabs { css, open_tab }
-import ../rules/camera { nobody }
+import ../rules/camera { nobody, preview }
 
 with test_tabs
 

@@ -13,23 +13,27 @@ import ../rules/pictures { Picture }
 import ../rules/puzzles { deal, has_same_shapes, restore, silhouette_of }
 import ../rules/runners { Runner }
 import ../rules/wording { reading }
+import ../state/album
 import ../state/editor { editor }
 import ../state/playback { playback }
 
+// A challenge has an `entry` in the album.
 pub view Puzzle(
   title: Str,
   tip: Str,
   solution: List<Runner>,
+  work_key: Str,
+  entry: album.entry? = none,
   best: List<Runner>?,
   next: Picture?,
   on.raced: List<Runner>,
 ) {
   var hint_note = ""
   live dealt = deal(solution)
-  live draft = storage.slot("draft/{encode(solution)}", "", on.outside_change: @work.adopt(@saved))
+  live draft = storage.slot(work_key, "", on.outside_change: @work.adopt(@saved))
   live saved: List<Runner> = restore(@draft.value, solution) else @dealt
   live player = playback(on.finish: on.raced(value))
-  live work = editor(@saved, on.touch: look_at(value), on.keep: @draft.set(encode(value)))
+  live work = editor(@saved, on.touch: look_at(value), on.keep: keep(value))
   live target = silhouette_of(solution)
   live score = score_photo(preview(@work.lineup), @target)
 
@@ -38,6 +42,11 @@ pub view Puzzle(
 
   // The page can be left at any moment, even in the middle of a drag or a slide.
   tested claim @saved == @work.lineup
+
+  fn keep(lineup: [Runner]) {
+    if entry is some(challenge) and not challenge.keep() { return }
+    @draft.set(encode(lineup))
+  }
 
   fn look_at(runner: Runner) {
     @player.preview_at(runner.crossing_tick())

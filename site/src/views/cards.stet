@@ -1,0 +1,22 @@
+import ./canvases { Film, Guide }
+import ../rules/camera { preview }
+import ../rules/judge { medal_for, percent }
+import ../rules/puzzles { score_of, silhouette_of }
+import ../rules/runners { Runner }
+
+// A card shows the gray target until a medal is won, and then the player's own photograph.
+pub view PuzzleCard(title: Str, model: List<Runner>, best: List<Runner>?) {
+  live score = best.map(lineup => score_of(lineup, model)) else 0
+
+  if best is some(lineup) and medal_for(@score) is some(medal) {
+    <div class="paper"><Film photo={preview(lineup)} lineup={lineup} label="Your best"/></div>
+    <strong class="name" dir="auto">{title}</strong>
+    <small class="won {medal.name}">"{medal.label}, {percent(@score)}"</small>
+  } else {
+    <div class="paper">
+      <Guide silhouette={silhouette_of(model)} look={:filled("#b3ab9c")} name="target"/>
+    </div>
+    <strong class="name" dir="auto">{title}</strong>
+    <small>{model.size.with_noun("shape", "shapes")}</small>
+  }
+}
