@@ -143,3 +143,6 @@ pub fn inked(tab: BrowserTab, canvas: Str, columns: [Int]) -> List<Bool> {
   scale = tab.bounding_box(css(canvas)).width / 400.0
   columns.map(column => tab.color_at(css(canvas), F64(column) * scale, 120.0 * scale).a == 255)
 }
+
+// The album's cards are developed one to a frame, so this is enough for a few.
+pub fn develop_cards() { wait(100ms) }

@@ -4,7 +4,8 @@ import router
 import storage
 import widgets/dialog
 import ./canvases { Film }
-import ./cards { PuzzleCard }
+import ./cards { PictureCard, PuzzleCard }
+import ./darkroom { Darkroom }
 import ./renaming { RenameDialog }
 import ../rules/camera { preview }
 import ../rules/items { Item }
@@ -41,8 +42,8 @@ pub view Album() {
       </p>
     } else {
       <ul class="cards">
-        for picture in @pictures {
-          <PictureCard picture={picture} on.change={read_again()}/>
+        for place, picture in @pictures {
+          <PictureItem picture={picture} place={place} on.change={read_again()}/>
         }
       </ul>
     }
@@ -55,25 +56,24 @@ pub view Album() {
       </p>
     } else {
       <ul class="cards">
-        for challenge in @challenges {
-          <ChallengeCard challenge={challenge} on.change={read_again()}/>
+        for place, challenge in @challenges {
+          <ChallengeItem challenge={challenge} place={place} on.change={read_again()}/>
         }
       </ul>
     }
   </section>
 }
 
-view PictureCard(picture: OwnPicture, on.change) {
+view PictureItem(picture: OwnPicture, place: Int, on.change) {
   var is_renaming = false
   live item = Item.picture(picture.id)
   live title: Text = picture_title(picture.name)
 
   <li>
     <a href="#picture/{picture.id}">
-      <div class="paper">
-        <Film photo={preview(picture.lineup)} lineup={picture.lineup} label="Your photograph"/>
-      </div>
-      <strong class="name" dir="auto">{@title}</strong>
+      <Darkroom title={@title} place={place}>
+        <PictureCard title={@title} lineup={picture.lineup}/>
+      </Darkroom>
     </a>
     <div class="actions">
       <button class="ghost small" aria-label="Rename {@title}" on.click={@is_renaming = true}>
@@ -105,12 +105,14 @@ view PictureCard(picture: OwnPicture, on.change) {
 }
 
 // Its link has no name, so that opening it never takes back a later one.
-view ChallengeCard(challenge: KeptChallenge, on.change) {
+view ChallengeItem(challenge: KeptChallenge, place: Int, on.change) {
   live title: Text = challenge_title(challenge.name)
 
   <li>
     <a href="#challenge/{ticket_for(Challenge { lineup: challenge.lineup })}">
-      <PuzzleCard title={@title} model={challenge.lineup} best={challenge.best}/>
+      <Darkroom title={@title} place={place}>
+        <PuzzleCard title={@title} model={challenge.lineup} best={challenge.best}/>
+      </Darkroom>
     </a>
     <div class="actions">
       <DeleteButton

@@ -1,6 +1,6 @@
 import test_tabs { BrowserTab, css, open_blank_tab, open_tab, role }
 import ../looking {
-  delete, everything, inked, open_picture, picture_names, readings, rename, slide,
+  delete, develop_cards, everything, inked, open_picture, picture_names, readings, rename, slide,
 }
 
 with test_tabs
@@ -18,6 +18,7 @@ test "the studio's earlier work is the first picture, with its photograph" {
   expect picture_names(tab) == ["Untitled"]
 
   // A disc of radius 40, at 0.6 rows a tick, reaches 66 columns from the middle.
+  develop_cards()
   expect inked(tab, ".pictures .film", [131, 136, 264, 269]) == [false, true, true, false]
   tab.click("Make your own")
   expect tab.address() == "/#picture/first" and readings(tab) == "0.6×, none, none, 24, tick 200"
@@ -222,4 +223,23 @@ test "the opening picture can be worked on with full storage, and joins when the
   slide(tab, "Start", 9)
   tab.reload()
   expect readings(tab) == "0.35×, 0.25° left, none, 9, tick 45"
+}
+
+test "a card's photograph follows another tab's work" {
+  front = open_with_old_egg()
+  develop_cards()
+  slide(open_tab("/#studio"), "Speed", 0)
+  expect inked(front, ".pictures .film", [158, 162]) == [false, true]
+}
+
+test "the longest names fit a phone, on a card, as a title and in the question" {
+  tab = open_with_old_egg()
+  tab.resize(360, 740)
+  name = each("W", "🥚").repeat(40)
+  rename(tab, "Rename Untitled", name)
+  tab.click("Delete {name}")
+  expect not tab.overflows_horizontally(css("html, dialog, .cards li, .name"))
+  tab.click("Cancel")
+  _ = open_picture(tab, 1)
+  expect tab.texts(css("h1")) == [name] and not tab.overflows_horizontally(css("html, .name"))
 }

@@ -20,3 +20,8 @@ pub view PuzzleCard(title: Str, model: List<Runner>, best: List<Runner>?) {
     <small>{model.size.with_noun("shape", "shapes")}</small>
   }
 }
+
+pub view PictureCard(title: Str, lineup: List<Runner>) {
+  <div class="paper"><Film photo={preview(lineup)} lineup={lineup} label="Your photograph"/></div>
+  <strong class="name" dir="auto">{title}</strong>
+}

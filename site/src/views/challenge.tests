@@ -1,7 +1,7 @@
 import test_tabs { BrowserTab, css, open_blank_tab, open_tab, role }
 import ../looking {
-  delete, egg, everything, inked, make_saucer, open_studio, overlap, readings, rename, set_like,
-  slide,
+  delete, develop_cards, egg, everything, inked, make_saucer, open_studio, overlap, readings,
+  rename, set_like, slide,
 }
 import ../rules/links { ticket_for }
 import ../rules/runners { Runner }
@@ -13,7 +13,10 @@ const checked_link = "/#challenge/3375-0E2o404cc"
 const named_link = "/#challenge/n8195-0E2o404cc-456767"
 const as_dealt = "1×, none, none, 13, tick 65"
 
-fn cards(tab: BrowserTab) -> List<Text> { tab.texts(css(".challenges a")) }
+fn cards(tab: BrowserTab) -> List<Text> {
+  develop_cards()
+  tab.texts(css(".challenges a"))
+}
 
 fn race(tab: BrowserTab) {
   tab.click("Run the race")
@@ -136,6 +139,7 @@ test "a challenge with the saucer's very lineup shares nothing with the saucer" 
   make_saucer(tab)
   race(tab)
   tab.click("Gallery")
+  develop_cards()
   expect tab.texts(css(".won")) == ["Silver, 88.8%", "Gold, 100%"]
   delete(tab, "A challenge")
   expect tab.texts(css(".won")) == ["Silver, 88.8%"] and everything(tab) == before
@@ -147,6 +151,7 @@ test "a tab whose challenge is deleted elsewhere says so, and doesn't bring it b
   front = open_tab("/")
   tab = open_tab(each(bare_link, named_link))
   race_egg(tab, -2)
+  develop_cards()
   expect front.texts(css(".won")) == ["Silver, 85.6%"]
   delete(front, tab.texts(css("h1"))[0])
   expect tab.has_text(role(:alert), "That challenge is gone.") and tab.is_visible("Start playing")
