@@ -32,10 +32,10 @@ canvas.track { display: block; width: 100%; height: auto; border-radius: 4px }
 .top-bar h1 { font-size: 1.7rem }
 .top-bar p { margin: 0 }
 
-main > h2, main > section h2 { font-size: 1.6rem }
+main > h2, main > section > h2, main > section > header > h2 { font-size: 1.6rem }
 
 /* A name may be one long word, and may have marks that pile up over other things. */
-.name, dialog h2 { min-width: 0; overflow: hidden; overflow-wrap: anywhere; white-space: pre-wrap }
+.name, dialog h2 { min-width: 0; overflow: clip; overflow-clip-margin: 0.25rem; overflow-wrap: anywhere; white-space: pre-wrap }
 
 .cards {
   display: grid;
@@ -49,6 +49,7 @@ main > h2, main > section h2 { font-size: 1.6rem }
 .cards a {
   display: flex;
   flex-wrap: wrap;
+  align-content: start;
   align-items: baseline;
   justify-content: space-between;
   gap: 0.5rem;

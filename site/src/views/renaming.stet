@@ -29,8 +29,8 @@ pub view RenameDialog(name: Name, on.rename: Name, on.close) {
         "A name has up to {longest_name} characters."
       </small>
       <footer>
-        <button class="primary" disabled={@wanted is none}>"Save"</button>
         <button type="button" on.click={on.close()}>"Cancel"</button>
+        <button class="primary" disabled={@wanted is none}>"Save"</button>
       </footer>
     </form>
   </dialog.Dialog>

@@ -50,8 +50,8 @@ pub view Studio(entry: album.entry) {
     player={@player}
   >
     view beside_title() {
-      <button class="ghost" on.click={@is_renaming = true}>
-        <Icon name={icons.pencil}/>"Rename"
+      <button class="ghost" aria-label="Rename" on.click={@is_renaming = true}>
+        <Icon name={icons.pencil}/><span class="wide-only">"Rename"</span>
       </button>
       <button on.click={@is_sharing = true}><Icon name={icons.link}/>"Challenge a friend"</button>
     }
