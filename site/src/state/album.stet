@@ -116,10 +116,14 @@ action warn() {
   await sleep(warning_time)
 }
 
+// A tab that's awake hears of another's save well within this.
+const hearing_time = 2s
+
 // The item that a screen has open. One that may be new isn't missed until it has been in the album.
 pub helper entry(item: Item, may_be_new: Bool, first_name: Name = "", on.join) {
   pub var label = label_of(item)
   pub var is_gone = @label is none and not may_be_new
+  var last_kept: Moment? = none
   pub live work_key = item.work_key()
   live other_tabs = storage.watch("", on.outside_change: look_again())
 
@@ -127,6 +131,7 @@ pub helper entry(item: Item, may_be_new: Bool, first_name: Name = "", on.join) {
   pub fn keep() -> Bool {
     look_again()
     if @is_gone { return false }
+    @last_kept = Clock.now()
     if @label is none and add(item, first_name) {
       look_again()
       on.join()
@@ -145,8 +150,9 @@ pub helper entry(item: Item, may_be_new: Bool, first_name: Name = "", on.join) {
     if found is none and @label is not none {
       @is_gone = true
 
-      // This tab may have saved in the instant that another was deleting.
-      erase(item)
+      // This tab may have saved just as another was deleting. If it has been idle, it may instead
+      // be hearing old news, and mustn't touch a challenge that has been opened again since.
+      if @last_kept is some(time) and Clock.now() - time < hearing_time { erase(item) }
     }
 
     @label = found

@@ -1,4 +1,4 @@
-import test_tabs { BrowserTab, css, open_blank_tab, open_tab, role }
+import test_tabs { BrowserTab, css, open_blank_tab, open_tab, role, wait }
 import ../looking {
   delete, develop_cards, egg, everything, inked, make_saucer, open_studio, overlap, readings,
   rename, set_like, slide,
@@ -173,6 +173,29 @@ test "what a tab saved in the instant of a deletion goes too" {
   tab = open_raced_egg()
   tab.store(:local, "challenge/0E2o404cc", none)
   expect tab.stored_keys(:local) == []
+}
+
+test "an idle tab that hears of a deletion erases nothing itself" {
+  tab = open_raced_egg()
+  wait(1m)
+  tab.store(:local, "challenge/0E2o404cc", none)
+  expect tab.has_text(role(:alert), "gone") and tab.stored(:local, "best/0E2o404cc") is not none
+}
+
+test "tabs that race different challenges at once all keep their records" {
+  set_time_limit(120s)
+  lineups = [egg, [Runner(:ring, 30, :blue)]]
+  tabs = lineups.map(lineup => open_tab("/#challenge/{encode(lineup)}"))
+  for at, tab in tabs {
+    set_like(tab, lineups[at])
+    tab.set_frame_rate(4)
+  }
+
+  for tab in tabs { tab.click("Run the race") }
+  wait(8s)
+  tabs[0].visit("/")
+  wait(1s)
+  expect cards(tabs[0]) == ["A challenge Gold, 100%", "A challenge Gold, 100%"]
 }
 
 test "if another tab saves over a challenge's record, the better of the two is kept" {
