@@ -51,11 +51,27 @@ pub fn Item.keys(self) -> List<Text> {
   }
 }
 
+spec fn owner(key: Str) -> Item? {
+  if key == "studio" { return first_picture }
+  if key.strip_prefix("studio/") is some(id) { return :picture(id) }
+  if key.strip_prefix("draft/") is some(code) { return :challenge(code) }
+  if key.strip_prefix("challenge-draft/") is some(code) { return :challenge(code) }
+  if key.strip_prefix("best/") is some(code) { return :challenge(code) }
+  item_labeled(key)
+}
+
+proof fn owns_its_keys(item: Item) {
+  claim every key in item.keys() { owner(key) == item }
+}
+
 pub proof fn shares_no_key(item: Item, other: Item, picture: Picture) {
   claim every key in item.keys() { item == other or not other.keys().has(key) }
   claim every key in item.keys() {
     key != gallery_work_key(picture) and key != gallery_records_key
   }
+
+  owns_its_keys(item)
+  owns_its_keys(other)
 }
 
 pub fn item_labeled(key: Str) -> Item? {
