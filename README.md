@@ -9,6 +9,10 @@ It's written in Stet. Stet's pages are experimental, and this one has only been 
     stet test --thorough --scripts    # needs Node 22.15 or later, and Chromium
     stet release                      # writes the site to site/dist
 
+## Questions for the owner
+
+- **Should the first version's links go on being added to the album?** They have no checksum, so one that's cut between two shapes, or mistyped into another valid code, can't be told from a sound one. They have to open, so today such a link adds a card for a different picture.
+
 ## How to play
 
 - Choose one of the gallery's twelve pictures. Its gray silhouette is the target.
@@ -24,26 +28,30 @@ Work is kept in the browser at each change, and a raced photograph can be saved 
 
 It's on the front page, under the gallery.
 
-- **My pictures** has everything that you've made in the studio, newest made first. Each has its own address, and can be renamed, duplicated or deleted. **Make your own** opens the newest. If there's none it opens a lotus, which joins the album once it's changed. The studio's work from before the album is the oldest picture.
-- **A name** has up to 40 characters, and spaces at its ends are dropped. An empty one reads "Untitled". A link carries its picture's name, and a challenge with none is "A challenge".
-- **Challenges** has each sound link that you've opened, newest added first, with a record like the gallery's. Links with the same lineup are one challenge. A named link renames it, and an unnamed one leaves its name. A challenge shares nothing with a gallery picture that has its lineup.
+- **My pictures** has everything that you've made in the studio, newest made first. Each has its own address, and can be renamed, duplicated or deleted. **Make your own** opens the newest. If there's none it opens a lotus, which joins the album once it's changed or named. Two tabs that each change that lotus make two pictures. The studio's work from before the album is the oldest picture.
+- **A name** has up to 40 characters, counted as a reader sees them, so a flag or a family emoji is one. Spaces at its ends are dropped, a longer one is refused, and an empty one reads "Untitled". A link carries its picture's name, and a challenge with none is "A challenge".
+- **Challenges** has each sound link that you've opened, newest added first, with a record like the gallery's. Links with the same lineup are one challenge. A named link renames it, and an unnamed one opens under the name that it has. A challenge shares nothing with a gallery picture that has its lineup.
 - **Deleting** asks first, and erases the work and the record for good. A tab that has it open says so and shows the front page, and so does a deleted picture's address.
 - Making, changing or deleting one picture or challenge never changes another, or the gallery, whichever tab does it. With full storage the page warns, and loses nothing that's already kept.
+- The cards' names show at once. Their photographs and medals follow, and after a list's first eight they wait until they're nearly in sight.
 
 ## Its rules
 
 ### Proved
 
-These are about the plain functions in site/src/rules. No proof says what the page passes to them, or what it draws.
+All but the last are about the plain functions in site/src/rules. No proof says what the page passes to them, or what it draws.
 
 - **Each column shows exactly what covered the slit at one numbered tick.** Each row of it has the frontmost shape that was over the slit then, and is blank only if none was (`camera.stet`). A shape waits clear of the slit, and then moves and turns steadily (`runners.stet`). Which points it covers, and what each notch is worth, are only tested.
 - **The preview and the raced result are identical.** A race's film is always the preview's first columns, and at the finish it's all of them, however the race was paused, rewound or skipped. Only a finished race has a verdict, which is the preview's score (`races.stet`). Painting the film is only tested.
 - **Every target can be made with the shapes and settings offered.** A target is the photograph of a lineup, whether it's the gallery's or a friend's, and you're dealt that lineup's shapes. From any settings, moving just the sliders that are offered reaches the target's photograph, and scores 100%. A slider that's withheld couldn't have changed the photograph (`puzzles.stet`). That those are Spin and Tilt for a disc or a ring, that the page offers the rest, and that the deal doesn't give the answer away, are only tested.
 - **A photograph is judged by overlap alone.** Its score is the area that it shares with the target, out of the area that either covers, rounded down to a tenth of a percent. It's 100% exactly when the silhouettes are the same, and the shapes' colors and order make no difference (`judge.stet`, `puzzles.stet`).
 - **A link or saved work gives back the lineup that it was made from,** for any one to twelve shapes. A code is read only if it's exactly what some such lineup is written as (`codes.stet`). That a code means the same in a later version is only tested.
-- **A link that's cut short anywhere in its ticket, or has one character of it mistyped as another letter or digit, is refused.** The ticket is what follows `#challenge/`, and begins with a checksum. The first version's links have none, and still open (`links.stet`).
-- **Entering a race never loses a best photograph, or replaces it with a worse one.** A race with the picture's shapes takes the record if there's none or it scores more, and the other pictures' records stay as they were (`bests.stet`). Keeping the records in the browser is only tested.
-- Photographing, racing and scoring a lineup always end, and never panic. Dealing shapes and reading a code never panic either.
+- **A ticket gives back exactly the name and the lineup that it was made from,** and has only ASCII letters, digits and hyphens. The ticket is what follows `#challenge/`. Trimming and counting a name are only tested.
+- **A link that's cut short anywhere in its ticket, or has one character of it mistyped as another letter or digit, is refused,** even if that's in the name. The first version's links have no checksum, so this isn't true of them, and they still open (`links.stet`). That a refused link adds nothing to the album is only tested.
+- **Entering a race never loses a best photograph, or replaces it with a worse one,** in the gallery or on a challenge. A race with the target's shapes takes the record if there's none or it scores more, and the gallery's other records stay as they were (`bests.stet`). Keeping the records in the browser is only tested.
+- **No two pictures or challenges have a storage key in common, and none has one of the gallery's** (`items.stet`). That the page saves and erases only under the right one's keys is only tested.
+- Photographing, racing and scoring a lineup always end, and never panic. Dealing shapes and reading a code or a ticket never panic either.
+- **The page calls the album's `delete` only after a question has been answered yes** (`app.stet`). That the question names the right thing is only tested.
 
 ### Only tested
 
@@ -52,8 +60,10 @@ These are about the plain functions in site/src/rules. No proof says what the pa
 - **The page's wiring.** Each of the gallery's targets, and a challenge with a spinning disc and ring, is made with the page's own sliders, and each slider stops at every notch. The verdict and the record are of the lineup that was raced, even if another tab changes the work.
 - **Old links and saved work.** The first version's codes are written out for every shape, color and size, for the ends of each setting, and for each picture. If one of those tests fails, mend the code and not the test, since people have these codes.
 - **Hints** lead to a perfect picture, move as few sliders as any way of reaching the target's settings would, and never empty a place that's filled.
-- **Two tabs.** If another tab saves over a record in the instant that it's won, the tab that won it saves it again.
-- That no gallery picture is dealt with a medal already won, dragging and Undo, and that the tools don't move when they're used.
+- **The album.** Its order, names, duplicates and deletions, Back to my best, full storage, and that work from before the album still opens.
+- **Several tabs.** If another tab saves over a record in the instant that it's won, the tab that won it saves it again. A tab doesn't bring back what another has deleted, even if it hasn't heard.
+- **Speed.** test/full_album.mjs opens the built front page with 100 pictures and 100 challenges, each of twelve large, slow shapes, and fails if that takes two seconds. It took 0.8 s when it was written.
+- That no gallery picture is dealt with a medal already won, that the horse's shapes are dealt apart, dragging and Undo, that the tools don't move when they're used, that the verdict fits the track, and that a phone's layout stays still in a race.
 
 Four conditions are `tested claim`s, which tests and development builds check after every event, and a release doesn't. A puzzle's lineup always has its target's shapes, the studio's has from one to twelve, a race on show is always of the lineup that's being worked on, and that lineup is always the one that was last given to the storage.
 
@@ -65,7 +75,9 @@ Four conditions are `tested claim`s, which tests and development builds check af
 - The canvas has one exact column for each tick, and the browser smooths them as it scales it to fit.
 - One of the first version's links opens a different picture if it's cut between two shapes or mistyped into another valid code. Several mistakes in a newer link can cancel out.
 - A record that another tab saves over is lost if its own tab closes in that same instant.
-- If the browser's storage is full, the page says that it couldn't save, and the work is lost on leaving its screen.
+- If the browser's storage is full, the page says that it couldn't save, and the unsaved work is lost on leaving its screen.
+- Going Back to a deleted challenge's link, or restoring a closed tab that had it, opens that link, and so adds the challenge again as dealt.
+- Work on a challenge with a gallery picture's very lineup used to be that picture's work too. It stays with the gallery.
 
 ## What the brief left open
 
@@ -77,6 +89,6 @@ Four conditions are `tested claim`s, which tests and development builds check af
 
 ## The code
 
-In site/src, rules/ has the plain functions and their claims, state/ has the editor, the playback and the saved records, paint/ draws on canvases, and views/ has the screens.
+In site/src, rules/ has the plain functions and their claims, state/ has the editor, the playback, the saved records and the album, paint/ draws on canvases, and views/ has the screens.
 
-It uses Stet's look, icons, dialog, shortcuts, toasts and undo. It leaves out extra/zoomable and extra/panes, since the photograph and the track have to stay at one scale for their rows to line up, and extra/sortable, since the order of the shapes can't change a score. A hint's note is beside its button and not in a toast, because toasts covered the track.
+It uses Stet's look, icons, dialog, shortcuts, toasts and undo. It leaves out extra/zoomable and extra/panes, since the photograph and the track have to stay at one scale for their rows to line up, and extra/sortable, since the order of the shapes can't change a score. A card's three actions are plain buttons and not a widgets/menus menu, since they fit under it. A hint's note is beside its button and not in a toast, because toasts covered the track.
