@@ -70,6 +70,7 @@ pub proof fn shares_no_key(item: Item, other: Item, picture: Picture) {
     key != gallery_work_key(picture) and key != gallery_records_key
   }
 
+  // A key that both had would have two owners.
   owns_its_keys(item)
   owns_its_keys(other)
 }

@@ -114,11 +114,7 @@ proof fn slip_breaks_seal(body: Str, received: Str, at: Int) {
   claim unseal(received) is none or at == dash or (at < dash and received.bytes[at] == '-')
 
   if received.cut('-') is (before, some(rest)) and before.size == dash {
-    if at < dash {
-      prove rest == body and before != "{checksum(body.bytes)}"
-    } else {
-      slip_changes_checksum(body.bytes, rest.bytes, at - dash - 1)
-    }
+    if at > dash { slip_changes_checksum(body.bytes, rest.bytes, at - dash - 1) }
   }
 }
 
@@ -142,10 +138,7 @@ proof fn needs_mark(received: Str, first: Int, second: Int) {
   require received.bytes[first] == '-' and received.bytes[second] == '-'
   claim read_ticket(received) is none
 
-  if received.cut('-') is (before, some(rest)) {
-    prove rest.bytes[second - before.size - 1] == '-'
-    codes.has_only_digits(rest)
-  }
+  if received.cut('-') is (before, some(rest)) { codes.has_only_digits(rest) }
 }
 
 proof fn refuses_unnamed_slip(code: Str, received: Str, at: Int) {
@@ -159,13 +152,6 @@ proof fn refuses_unnamed_slip(code: Str, received: Str, at: Int) {
   // With so short a checksum, a lost dash leaves a code that has part of a shape.
   prove code.size <= longest_code
   prove 1 <= dash <= 7
-  if received.strip_prefix(named_mark) is some(sealed) {
-    prove at == 0 and sealed.cut('-').1 == some(code)
-  } else if at < dash and received.bytes[at] == '-' {
-    needs_mark(received, at, dash)
-  } else if at == dash {
-    prove not received.has('-')
-  }
 }
 
 proof fn refuses_named_slip(sent: Challenge, sealed: Str, at: Int) {
