@@ -42,8 +42,12 @@ const profile = mkdtempSync(join(tmpdir(), "album-"));
 const browser = spawn(
   process.env.CHROME_PATH ?? "chromium",
   ["--headless", "--no-sandbox", "--remote-debugging-pipe", "--window-size=1280,800", `--user-data-dir=${profile}`],
-  { stdio: ["ignore", "ignore", "ignore", "pipe", "pipe"], timeout: 240_000 },
+  { stdio: ["ignore", "ignore", "pipe", "pipe", "pipe"], timeout: 240_000 },
 );
+
+let complaints = "";
+browser.stderr.on("data", text => complaints += text);
+const exit = once(browser, "exit");
 
 // Chromium's protocol is JSON, with a zero byte after each message.
 const waiting = new Map();
@@ -56,12 +60,21 @@ browser.stdio[4].setEncoding("utf8").on("data", text => {
 
 function send(method, params, sessionId) {
   browser.stdio[3].write(JSON.stringify({ id: ++lastId, method, params, sessionId }) + "\0");
-  return new Promise(resolve => waiting.set(lastId, resolve));
+  return Promise.race([
+    new Promise(resolve => waiting.set(lastId, resolve)),
+    exit.then(() => assert.fail(`Chromium stopped before ${method}: ${complaints}`)),
+  ]);
 }
 
 try {
-  const { targetId } = await send("Target.createTarget", { url: "about:blank" });
-  const { sessionId } = await send("Target.attachToTarget", { targetId, flatten: true });
+  // Each load has a new tab, since Chromium may never answer a navigation that overtakes another.
+  let targetId, sessionId;
+  async function open(url) {
+    if (targetId) await send("Target.closeTarget", { targetId });
+    ({ targetId } = await send("Target.createTarget", { url }));
+    ({ sessionId } = await send("Target.attachToTarget", { targetId, flatten: true }));
+  }
+
   const run = async expression =>
     (await send("Runtime.evaluate", { expression, awaitPromise: true }, sessionId))?.result.value;
   const count = selector => `document.querySelectorAll("${selector}").length`;
@@ -76,15 +89,14 @@ try {
     return Math.round(await run("new Promise(done => requestAnimationFrame(() => setTimeout(() => done(performance.now()))))"));
   }
 
-  await send("Page.navigate", { url: `${origin}/#saucer` }, sessionId);
+  await open(`${origin}/#saucer`);
   await timeUntil(count(".sliders"));
   await run(`Object.assign(localStorage, ${JSON.stringify(saved)})`);
 
   // The quickest of three counts, since other tests may be using the machine.
   const times = [];
   for (let load = 0; load < 3; load++) {
-    await send("Page.navigate", { url: "about:blank" }, sessionId);
-    await send("Page.navigate", { url: origin }, sessionId);
+    await open(origin);
     times.push(await timeUntil(`${count(".cards .name")} === 212`));
   }
 
@@ -97,8 +109,8 @@ try {
     await timeUntil(count(`${list} li:last-child ${shown}`));
   }
 } finally {
-  send("Browser.close");
-  await once(browser, "exit");
+  await send("Browser.close").catch(() => {});
+  await exit;
   server.close();
-  rmSync(profile, { recursive: true, force: true, maxRetries: 5 });
+  rmSync(profile, { recursive: true, force: true, maxRetries: 10 });
 }
