@@ -9,17 +9,15 @@ It's written in Stet. Stet's pages are experimental, and this one has only been 
     stet test --thorough --scripts    # needs Node 22.15 or later, and Chromium
     stet release                      # writes the site to site/dist
 
-## Questions for the owner
-
-- **Should the first version's links go on being added to the album?** They have no checksum, so one that's cut between two shapes, or mistyped into another valid code, can't be told from a sound one. They have to open, so today such a link adds a card for a different picture.
-
 ## How to play
 
 - Choose one of the gallery's twelve pictures. Its gray silhouette is the target.
 - Drag a shape on the photograph to set its **lane** and **start**. The sliders set those too, and its **speed**, **spin** and **tilt**. **Hint** moves one slider for you, and costs nothing. Shapes of one kind and size may take each other's places, whatever their colors.
+- **Color** paints the selected shape, as one step to undo, and changes nothing else. Its kind and size stay fixed, and the target stays gray. **Reset** puts back the dealt colors with the dealt settings, and a hint never changes a color.
 - Slide the marker under the photograph to see the track at any column's tick.
 - **Run the race** to watch the photograph develop and have it judged. An overlap of 70% wins bronze, 85% silver and 95% gold. Once you have a medal, your best photograph hangs in the gallery.
-- **Back to my best** restores the lineup that holds the record, as one step to undo.
+- **A card has the colors of your latest finished race,** and painting without racing leaves it alone. A race that scores less than the record gives each shape its color and moves none, so the medal and the score stay. One that ties in new colors hangs just as it was raced. A card with no medal stays gray.
+- **Back to my best** restores the record's settings and colors, as one step to undo.
 - **Make your own** opens the studio, where you can race up to twelve shapes and send the picture to a friend as a challenge.
 
 Work is kept in the browser at each change, and a raced photograph can be saved as a PNG. Press ? for the keys.
@@ -73,7 +71,7 @@ Four conditions are `tested claim`s, which tests and development builds check af
 - Undo ends with its screen, so a Reset, or a shape removed in the studio, is final after that.
 - A challenge may be dealt with a medal already won. One grid of twelve large discs starts at 87%.
 - The canvas has one exact column for each tick, and the browser smooths them as it scales it to fit.
-- One of the first version's links opens a different picture if it's cut between two shapes or mistyped into another valid code. Several mistakes in a newer link can cancel out.
+- The first version's links go on opening, and being added to the album. They have no checksum, so one that's cut between two shapes, or mistyped into another valid code, opens a different picture and adds a card for it. Several mistakes in a newer link can cancel out.
 - A record that another tab saves over is lost if its own tab closes in that same instant.
 - If the browser's storage is full, the page says that it couldn't save, and the unsaved work is lost on leaving its screen.
 - Going Back to a deleted challenge's link, or restoring a closed tab that had it, opens that link, and so adds the challenge again as dealt.
