@@ -3,6 +3,9 @@
 .shapes, .tools { display: flex; flex-wrap: wrap; align-items: center; gap: 0.3rem }
 .tools { justify-content: end; min-height: calc(2.75rem + 8px); margin-inline-start: auto }
 
+/* Undo and Redo go onto a new row together. */
+.history { display: flex; gap: inherit }
+
 /* The shapes' colors were chosen to show on paper, and coal is lost on anything dark. */
 .shapes button { padding: 1px; border: 3px solid transparent; border-radius: var(--radius); background: #d3ccbe padding-box }
 .shapes button:hover { background-color: var(--paper) }

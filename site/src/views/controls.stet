@@ -12,12 +12,14 @@ pub view Controls(work: editor, children: view()) {
       <Shapes work={work}/>
       <div class="tools">
         children()
-        <button class="ghost" disabled={not work.can_undo} on.click={work.step_back()}>
-          <Icon name={icons.undo_2}/>"Undo"
-        </button>
-        <button class="ghost" disabled={not work.can_redo} on.click={work.step_forward()}>
-          <Icon name={icons.redo_2}/>"Redo"
-        </button>
+        <div class="history">
+          <button class="ghost" disabled={not work.can_undo} on.click={work.step_back()}>
+            <Icon name={icons.undo_2}/>"Undo"
+          </button>
+          <button class="ghost" disabled={not work.can_redo} on.click={work.step_forward()}>
+            <Icon name={icons.redo_2}/>"Redo"
+          </button>
+        </div>
       </div>
     </div>
     <div class="sliders">

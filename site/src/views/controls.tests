@@ -145,3 +145,13 @@ test "the studio's tools stay where they are, however many shapes it has" {
     expect places(tab, ".tools button") == before
   }
 }
+
+test "Undo and Redo are side by side, on a screen of any width" {
+  set_time_limit(120s)
+  tab = open_tab(each("/#horse", "/#studio"))
+  for width in 320..=1280 by 20 {
+    tab.resize(width, 1400)
+    (undo, redo) = (tab.bounding_box("Undo"), tab.bounding_box("Redo"))
+    expect undo.y == redo.y and 0.0 <= redo.x - (undo.x + undo.width) < 8.0
+  }
+}
