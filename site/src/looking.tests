@@ -35,6 +35,20 @@ pub fn overlap(tab: BrowserTab) -> Text { tab.texts(css(".overlap")).join(", ") 
 // Moves a slider, and lets go of it.
 pub fn slide(tab: BrowserTab, label: Str, notch: Int) { tab.type(label, "{notch}") }
 
+// Selects a shape by its number, and chooses a color for it.
+pub fn paint(tab: BrowserTab, number: Int, color: Str) {
+  tab.click(css(".shapes button:nth-child({number})"))
+  tab.type("Color", color)
+}
+
+// The color and the kind of each shape, as their buttons name them.
+pub fn shapes(tab: BrowserTab) -> Text {
+  List.filled_by(tab.count(css(".shapes button")), at => {
+    label = tab.attribute(css(".shapes button:nth-child({at + 1})"), "aria-label") else ""
+    "{label.replace("Shape {at + 1}: ", "")}"
+  }).join(", ")
+}
+
 pub fn make_saucer(tab: BrowserTab) {
   slide(tab, "Lane", 24)
   slide(tab, "Start", 40)

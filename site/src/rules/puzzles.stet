@@ -58,6 +58,7 @@ pub proof fn only_silhouettes_count(lineup: [Runner], other: [Runner], solution:
 // The solution's shapes with none of its settings, spread along the top and the bottom in turn.
 pub fn deal(solution: [Runner]) -> List<Runner> {
   claim has_same_shapes(result, solution)
+  claim every position, runner in result { runner.color == solution[position].color }
   claim never panics
 
   lanes = if solution == solutions.horse { horse_lanes[..] } else { dealt_lanes[..] }
@@ -90,9 +91,8 @@ pub fn has_same_shapes(lineup: [Runner], other: [Runner]) -> Bool {
   true
 }
 
-fn is_same_shape(a: Runner, b: Runner) -> Bool {
-  a.shape == b.shape and a.radius == b.radius and a.color == b.color
-}
+// The player chooses the colors, so a puzzle fixes only each shape's kind and size.
+fn is_same_shape(a: Runner, b: Runner) -> Bool { a.shape == b.shape and a.radius == b.radius }
 
 spec fn with_notch(runner: Runner, setting: Setting, notch: Int) -> Runner {
   var moved = runner

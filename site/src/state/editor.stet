@@ -1,8 +1,9 @@
 // The lineup that's being worked on. A drag or a slide changes it many times, and is then settled
 // as one step to undo.
 import extra/undo
+import ../rules/colors { painted }
 import ../rules/grips { Grip, Point }
-import ../rules/runners { Runner, Setting }
+import ../rules/runners { Color, Runner, Setting }
 
 // `on.touch` gives the selected runner whenever it's chosen or the lineup changes, and `on.keep`
 // gives the lineup after each change. It doesn't wait for the end of a gesture, which may not come.
@@ -36,6 +37,8 @@ pub helper editor(first_lineup: List<Runner>, on.touch: Runner, on.keep: List<Ru
     adjust(setting, @runner.get(setting) + notches)
     settle()
   }
+
+  pub fn paint(color: Color) { replace_lineup(painted(@lineup, @selected, color), @selected) }
 
   pub fn replace_runner(next: Runner) {
     if @grip is not none { settle() }

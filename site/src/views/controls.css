@@ -2,6 +2,7 @@
 .toolbar { display: flex; flex-wrap: wrap-reverse; align-items: center; gap: 0.5rem 1rem }
 .shapes, .tools { display: flex; flex-wrap: wrap; align-items: center; gap: 0.3rem }
 .tools { justify-content: end; min-height: calc(2.75rem + 8px); margin-inline-start: auto }
+select { width: auto }
 
 /* Undo and Redo go onto a new row together. */
 .history { display: flex; gap: inherit }

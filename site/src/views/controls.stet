@@ -1,7 +1,7 @@
 // The panel in which a shape is chosen and given its settings.
 import icons { Icon }
 import ./canvases { Badge }
-import ../rules/runners { Setting }
+import ../rules/runners { Color, Setting }
 import ../rules/wording { explanation, name_of, reading }
 import ../state/editor { editor }
 
@@ -44,6 +44,12 @@ view Shapes(work: editor) {
       </button>
     }
   </div>
+}
+
+pub view ColorMenu(work: editor) {
+  <select aria-label="Color" value={work.runner.color} on.change={work.paint(value)}>
+    for color in Color.all { <option value={color.name}>{color.name}</option> }
+  </select>
 }
 
 view Slider(work: editor, setting: Setting) {

@@ -127,10 +127,11 @@ test "no button or slider moves when a puzzle's tools are used, on a screen of a
   tab = open_tab(each("/#saucer", "/#teapot", "/#horse"))
   for width in screen_widths {
     tab.resize(width, 1400)
-    before = places(tab, ".panel :is(button, input)")
+    before = places(tab, ".panel :is(button, input, select)")
+    tab.type("Color", "yellow")
     for tool in ["Hint", "Hint", "Undo", "Redo", "Reset"] {
       tab.click(tool)
-      expect places(tab, ".panel :is(button, input)") == before
+      expect places(tab, ".panel :is(button, input, select)") == before
     }
   }
 }

@@ -1,7 +1,7 @@
 // The screen on which a target is made.
 import icons { Icon }
 import storage
-import ./controls { Controls }
+import ./controls { ColorMenu, Controls }
 import ./frame { Frame }
 import ./scores { ScoreBar, Verdict }
 import ./workbench { Workbench }
@@ -72,6 +72,7 @@ pub view Puzzle(
       <button disabled={@score == perfect} on.click={give_hint()}>
         <Icon name={icons.lightbulb}/>"Hint"
       </button>
+      <ColorMenu work={@work}/>
       <button
         class="ghost"
         disabled={best is none or best == @work.lineup}

@@ -84,7 +84,8 @@ test "every way of changing the work calls a race off" {
   tab.click("Run the race")
   tab.type("Tick", "400")
   expect tab.is_visible("Developing")
-  tab.click(each("Undo", "Redo", "Hint", "Reset"))
+  tool = each("Undo", "Redo", "Hint", "Reset", "Color")
+  if tool == "Color" { tab.type(tool, "red") } else { tab.click(tool) }
   expect not tab.is_visible("Developing") and tab.is_visible("Run the race")
 }
 

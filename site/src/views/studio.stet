@@ -3,7 +3,7 @@ import browser
 import icons { Icon }
 import storage
 import widgets/dialog
-import ./controls { Controls }
+import ./controls { ColorMenu, Controls }
 import ./frame { Frame }
 import ./renaming { RenameDialog }
 import ./workbench { Workbench }
@@ -69,8 +69,7 @@ pub view Studio(entry: album.entry) {
   </Frame>
 }
 
-// What a puzzle fixes and the studio leaves open, which is the shapes, their colors and their
-// sizes.
+// The studio's tools. Unlike a puzzle's, they also choose the shapes and their sizes.
 view Outfit(work: editor) {
   fn restyle(runner: Runner) {
     work.replace_runner(runner)
@@ -95,13 +94,7 @@ view Outfit(work: editor) {
   >
     for shape in Shape.all { <option value={shape.name}>{shape.name}</option> }
   </select>
-  <select
-    aria-label="Color"
-    value={work.runner.color}
-    on.change={restyle(Runner { ..work.runner, color: value })}
-  >
-    for color in Color.all { <option value={color.name}>{color.name}</option> }
-  </select>
+  <ColorMenu work={work}/>
   <label class="size">
     "Size"
     <input
