@@ -22,6 +22,13 @@ pub fn track_at(tab: BrowserTab, before_slit: Int, row: Int) -> Text {
   name_of(tab.color_at(css(".track"), F64(140 + before_slit) * scale, (F64(row) + 0.5) * scale))
 }
 
+// The color of a card's photograph. `list` is "gallery" or "challenges", and has just one hung.
+pub fn card_at(tab: BrowserTab, list: Str, tick: Int, row: Int) -> Text {
+  film = css(".{list} .film")
+  scale = tab.bounding_box(film).width / 400.0
+  name_of(tab.color_at(film, (F64(tick - 200) + 0.5) * scale, (F64(row) + 0.5) * scale))
+}
+
 fn name_of(pixel: TestColor) -> Text {
   written = "#{pixel.r.hex(2)}{pixel.g.hex(2)}{pixel.b.hex(2)}"
   Color.all.first_where(color => color.css == written)?.name else "blank"
@@ -62,6 +69,12 @@ pub fn run_race(tab: BrowserTab) {
   tab.set_frame_rate(4)
   tab.click("Run the race")
   wait(8s)
+}
+
+// Starts a race, and skips to its finish.
+pub fn race(tab: BrowserTab) {
+  tab.click("Run the race")
+  tab.type("Tick", "599")
 }
 
 // Puts each shape's sliders where the model has them, apart from those that the page disables.

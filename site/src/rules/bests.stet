@@ -1,7 +1,8 @@
-// The best lineup that has been raced for each picture. Only lineups are kept, and they're judged
-// afresh, so a score always belongs to the photograph that's shown with it.
+// The best settings that have been raced for each picture, in the latest race's colors. Only
+// lineups are kept, and they're judged afresh, so a score always belongs to its photograph.
 import json { Json }
 import ./codes { encode, most_runners }
+import ./colors { painted_like }
 import ./pictures { Picture, solution }
 import ./puzzles { has_same_shapes, restore, score_of }
 import ./runners { Runner }
@@ -29,16 +30,16 @@ pub fn Best.lineup(self, picture: Picture) -> List<Runner>? {
 }
 
 pub fn Best.enter(edit self, picture: Picture, raced: List<Runner>) {
-  spec model = solution(picture)
-  spec held = (old self).lineup(picture)
-  spec wins = has_same_shapes(raced, model)
-    and not (held is some(holder) and score_of(holder, model) >= score_of(raced, model))
-  claim if wins { @lineup(picture) == raced } else { identical(self, old self) }
+  spec before = (old self).lineup(picture)
+  claim @lineup(picture) == holder_after(before, raced, solution(picture))
+  claim if @lineup(picture) == before { identical(self, old self) }
   claim every other: Picture {
     other == picture or @lineup(other) == (old self).lineup(other)
   }
 
-  if @is_record(picture, raced) { @codes[picture.name] = encode(raced) }
+  held = @lineup(picture)
+  holder = holder_after(held, raced, solution(picture)) else return
+  if holder != held { @codes[picture.name] = encode(holder) }
 }
 
 pub fn Best.is_record(self, picture: Picture, raced: [Runner]) -> Bool {
@@ -52,19 +53,33 @@ pub fn beats(raced: [Runner], held: List<Runner>?, model: [Runner]) -> Bool {
   score_of(raced, model) > score_of(holder, model)
 }
 
+// The lineup that holds a record after a race.
+pub fn holder_after(held: List<Runner>?, raced: List<Runner>, model: [Runner]) -> List<Runner>? {
+  require if held is some(holder) { has_same_shapes(holder, model) }
+
+  if not has_same_shapes(raced, model) { return held }
+  holder = held else return raced
+  repainted = painted_like(holder, raced)
+  lead = score_of(raced, model) - score_of(holder, model)
+
+  // A tie in new colors hangs as it was raced, since twins may have swapped places.
+  if lead > 0 or (lead == 0 and repainted != holder) { raced } else { repainted }
+}
+
 // A challenge's record is kept by itself, as a code. This gives that code after a race.
 pub fn record_after(record: Str, raced: List<Runner>, model: [Runner]) -> Text {
   require 1 <= model.size <= most_runners
 
-  spec held = restore(record, model)
-  spec wins = has_same_shapes(raced, model)
-    and not (held is some(holder) and score_of(holder, model) >= score_of(raced, model))
-  claim if wins { restore(result, model) == raced } else { result == record }
+  spec before = restore(record, model)
+  claim restore(result, model) == holder_after(before, raced, model)
+  claim if restore(result, model) == before { result == record }
 
   // No race loses a challenge's best photograph, or replaces it with a worse one.
-  claim if held is some(holder) {
+  claim if before is some(holder) {
     restore(result, model) is some(kept) and score_of(kept, model) >= score_of(holder, model)
   }
 
-  if beats(raced, restore(record, model), model) { encode(raced) } else { record }
+  held = restore(record, model)
+  holder = holder_after(held, raced, model) else return record
+  if holder != held { encode(holder) } else { record }
 }

@@ -32,3 +32,35 @@ test "a damaged record gives way to any race" {
   best.enter(:saucer, saucer_at(6))
   expect best.lineup(:saucer) == saucer_at(6)
 }
+
+fn with_red_dome(take lineup: List<Runner>) -> List<Runner> {
+  lineup[0].color = :red
+  lineup
+}
+
+test "a race in new colors paints the record, which keeps the better settings" {
+  var best = Best()
+  speed = each(-7, -6, 0)
+  best.enter(:saucer, saucer_at(-6))
+  best.enter(:saucer, with_red_dome(saucer_at(speed)))
+  expected = with_red_dome(saucer_at(min(speed, -6)))
+  expect best.lineup(:saucer) == expected
+  expect record_after(encode(saucer_at(-6)), with_red_dome(saucer_at(speed)), solution(:saucer))
+    == encode(expected)
+}
+
+test "a tie in new colors hangs as it was raced, though the legs have swapped places" {
+  var best = Best(), raced = solution(:dinosaur)
+  best.enter(:dinosaur, raced)
+  raced.swap(0, 1)
+  raced[0].color = :red
+  best.enter(:dinosaur, raced)
+  expect best.lineup(:dinosaur) == raced
+}
+
+test "a race with other shapes doesn't paint the record" {
+  var best = Best()
+  best.enter(:saucer, saucer_at(-6))
+  best.enter(:saucer, each(solution(:saucer).reversed(), solution(:horse), List<Runner>()))
+  expect best.lineup(:saucer) == saucer_at(-6)
+}

@@ -7,3 +7,10 @@ pub fn painted(take lineup: List<Runner>, position: Int, color: Color) -> List<R
   lineup[position].color = color
   lineup
 }
+
+// Each shape takes the color of the one that has its position in `other`.
+pub fn painted_like(lineup: [Runner], other: [Runner]) -> List<Runner> {
+  require lineup.size == other.size
+
+  List.filled_by(lineup.size, at => Runner { ..lineup[at], color: other[at].color })
+}

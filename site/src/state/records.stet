@@ -1,7 +1,7 @@
 // Keeps the best lineup for each of the gallery's pictures, and each challenge, in the browser.
 import storage
 import ./album
-import ../rules/bests { Best, beats, record_after }
+import ../rules/bests { Best, beats, holder_after, record_after }
 import ../rules/codes { encode }
 import ../rules/items { gallery_records_key, record_key }
 import ../rules/judge { medal_for }
@@ -40,15 +40,16 @@ pub helper challenge_record(entry: album.entry, model: List<Runner>) {
   live record = storage.slot(record_key(encode(model)), "", on.outside_change: restore_own())
   pub live lineup = restore(@record.value, model)
 
-  // This tab's best race, and when the challenge that it was raced on had been added.
+  // The record by this tab's races alone, and when the challenge that they were on had been added.
   var own: List<Runner>? = none
   var added_at: Int? = none
 
   pub fn enter_race(raced: List<Runner>) {
     if not entry.keep() { return }
-    if beats(raced, own_best(), model) { @own = raced }
+    @own = holder_after(own_best(), raced, model)
     @added_at = entry.label?.added_at
-    save(@own else return)
+    save(raced)
+    save_own_if_better()
   }
 
   // A challenge that was deleted, and opened again, starts with no record.
@@ -58,7 +59,10 @@ pub helper challenge_record(entry: album.entry, model: List<Runner>) {
 
   fn restore_own() {
     if @record.found is none { @own = none }
-    if @own is none or not entry.keep() { return }
+    if @own is not none and entry.keep() { save_own_if_better() }
+  }
+
+  fn save_own_if_better() {
     if own_best() is some(raced) and beats(raced, @lineup, model) { save(raced) }
   }
 

@@ -1,6 +1,6 @@
 import test_tabs { BrowserTab, css, open_blank_tab, open_tab, role, wait }
 import ../looking {
-  delete, develop_cards, egg, everything, inked, make_saucer, open_studio, overlap, readings,
+  delete, develop_cards, egg, everything, inked, make_saucer, open_studio, overlap, race, readings,
   rename, set_like, slide,
 }
 import ../rules/links { ticket_for }
@@ -16,11 +16,6 @@ const as_dealt = "1×, none, none, 13, tick 65"
 fn cards(tab: BrowserTab) -> List<Text> {
   develop_cards()
   tab.texts(css(".challenges a"))
-}
-
-fn race(tab: BrowserTab) {
-  tab.click("Run the race")
-  tab.type("Tick", "599")
 }
 
 // The egg's own speed is notch -3. At -2 it wins silver, and at -1 bronze.
