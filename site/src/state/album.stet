@@ -117,7 +117,7 @@ action warn() {
 }
 
 // A tab that's awake hears of another's save well within this.
-const hearing_time = 2s
+pub const hearing_time = 2s
 
 // The item that a screen has open. One that may be new isn't missed until it has been in the album.
 pub helper entry(item: Item, may_be_new: Bool, first_name: Name = "", on.join) {

@@ -9,8 +9,12 @@ import ../rules/pictures { Picture, solution }
 import ../rules/puzzles { restore, score_of }
 import ../rules/runners { Runner }
 
+// `before` is the gallery's records as they were when the race finished.
+data FinishedRace { picture: Picture, lineup: List<Runner>, before: Best, time: Moment }
+
 live saved = storage.slot(gallery_records_key, Best(), on.outside_change: enter_again())
 var raced_in_this_tab = Best()
+var latest_race: FinishedRace? = none
 
 pub fn best_lineup(picture: Picture) -> List<Runner>? { @saved.value.lineup(picture) }
 
@@ -20,19 +24,40 @@ pub fn has_medal(picture: Picture) -> Bool {
 }
 
 pub fn enter(picture: Picture, lineup: List<Runner>) {
+  @latest_race = FinishedRace { picture, lineup, before: @saved.value, time: Clock.now() }
   @raced_in_this_tab.enter(picture, lineup)
+  save_race(picture, lineup)
+}
+
+fn save_race(picture: Picture, lineup: List<Runner>) {
   @saved.change(it => it.enter(picture, lineup))
 }
 
 // The storage has no lock, so a tab that finishes in the same instant can save over this tab's
-// record. Only a better lineup is saved again, so two tabs never go on answering each other.
+// record. Only a better lineup is saved again, or the latest race just once for its colors, so two
+// tabs never go on answering each other.
 fn enter_again() {
   // Records that have been cleared stay cleared.
-  if @saved.found is none { @raced_in_this_tab = Best() }
+  if @saved.found is none {
+    @raced_in_this_tab = Best()
+    @latest_race = none
+  }
+
+  if @latest_race.take() is some(race) and was_saved_over(race) {
+    save_race(race.picture, race.lineup)
+  }
+
   for picture in Picture.all {
     lineup = @raced_in_this_tab.lineup(picture) else continue
-    if @saved.value.is_record(picture, lineup) { enter(picture, lineup) }
+    if @saved.value.is_record(picture, lineup) { save_race(picture, lineup) }
   }
+}
+
+// A later race in the old colors would have left the other pictures' records as they were.
+fn was_saved_over(race: FinishedRace) -> Bool {
+  Clock.now() - race.time < album.hearing_time
+    and @saved.value.lineup(race.picture) == race.before.lineup(race.picture)
+    and @saved.value != race.before
 }
 
 // The record of the challenge that a screen has open. It's entered again as the gallery's are.

@@ -1,6 +1,6 @@
 import json
-import test_tabs { css, open_blank_tab, open_tab, wait }
-import ../looking { make_saucer, overlap, readings, run_race, set_like, slide }
+import test_tabs { BrowserTab, css, open_blank_tab, open_tab, wait }
+import ../looking { make_saucer, overlap, paint, race, readings, run_race, set_like, slide }
 import ../rules/codes { encode }
 
 with test_tabs
@@ -176,4 +176,41 @@ test "a challenge with a picture's own shapes leaves the gallery alone" {
   make_saucer(tab)
   run_race(tab)
   expect tab.is_visible("A perfect likeness!") and tab.stored(:local, "best") is none
+}
+
+// The saucer has been won as dealt, and then raced with a red dome.
+fn open_repainted_saucer(address: Str) -> BrowserTab {
+  tab = open_tab(address)
+  make_saucer(tab)
+  race(tab)
+  paint(tab, 1, "red")
+  race(tab)
+  tab
+}
+
+test "of two tabs that race one picture, the later gives the card its colors" {
+  (address, key) =
+    each(("/#saucer", "best"), ("/#challenge/2U6o407cc0A8s400cc", "best/2U6o407cc0A8s400cc"))
+  tab = open_repainted_saucer(address)
+  other = open_tab(address)
+  other.click("Reset")
+  race(other)
+  wait(1s)
+  expect tab.stored(:local, key)?.contains("2U6o407cc0A8s400cc") == true
+}
+
+const teal_saucer_and_umbrella =
+  `{"codes":{"saucer":"2U6o407cc0A8s400cc","umbrella":"5S1u40aci3Y2g403gf5o1H3752d"}}`
+
+test "new colors outlast another tab's save of the same instant" {
+  tab = open_repainted_saucer("/#saucer")
+  tab.store(:local, "best", teal_saucer_and_umbrella)
+  expect tab.stored(:local, "best") == teal_saucer_and_umbrella.replace("2U6", "2U2")
+}
+
+test "a tab that hears late of other races doesn't bring its colors back" {
+  tab = open_repainted_saucer("/#saucer")
+  wait(1m)
+  tab.store(:local, "best", teal_saucer_and_umbrella)
+  expect tab.stored(:local, "best") == teal_saucer_and_umbrella
 }
