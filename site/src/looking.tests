@@ -50,10 +50,12 @@ pub fn paint(tab: BrowserTab, number: Int, color: Str) {
 
 // The color and the kind of each shape, as their buttons name them.
 pub fn shapes(tab: BrowserTab) -> Text {
-  List.filled_by(tab.count(css(".shapes button")), at => {
-    label = tab.attribute(css(".shapes button:nth-child({at + 1})"), "aria-label") else ""
-    "{label.replace("Shape {at + 1}: ", "")}"
-  }).join(", ")
+  List
+    .filled_by(tab.count(css(".shapes button")), at => {
+      label = tab.attribute(css(".shapes button:nth-child({at + 1})"), "aria-label") else ""
+      "{label.replace("Shape {at + 1}: ", "")}"
+    })
+    .join(", ")
 }
 
 pub fn make_saucer(tab: BrowserTab) {

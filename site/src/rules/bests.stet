@@ -2,7 +2,7 @@
 // lineups are kept, and they're judged afresh, so a score always belongs to its photograph.
 import json { Json }
 import ./codes { encode, most_runners }
-import ./colors { painted_like }
+import ./colors { differs_only_in_color, has_same_colors, painted_like }
 import ./pictures { Picture, solution }
 import ./puzzles { has_same_shapes, restore, score_of }
 import ./runners { Runner }
@@ -48,6 +48,10 @@ pub fn Best.is_record(self, picture: Picture, raced: [Runner]) -> Bool {
 
 // Other shapes can't hold a record, since it would be ignored when it was read back.
 pub fn beats(raced: [Runner], held: List<Runner>?, model: [Runner]) -> Bool {
+  claim result
+    == (has_same_shapes(raced, model)
+      and not (held is some(holder) and score_of(holder, model) >= score_of(raced, model)))
+
   if not has_same_shapes(raced, model) { return false }
   holder = held else return true
   score_of(raced, model) > score_of(holder, model)
@@ -56,11 +60,32 @@ pub fn beats(raced: [Runner], held: List<Runner>?, model: [Runner]) -> Bool {
 // The lineup that holds a record after a race.
 pub fn holder_after(held: List<Runner>?, raced: List<Runner>, model: [Runner]) -> List<Runner>? {
   require if held is some(holder) { has_same_shapes(holder, model) }
+  spec counts = has_same_shapes(raced, model)
+  claim if not counts { result == held }
+  claim if counts and held is none { result == raced }
+
+  // Whatever the race scores, the card takes its colors.
+  claim if counts {
+    result is some(kept) and has_same_shapes(kept, model) and has_same_colors(kept, raced)
+  }
+
+  claim if counts and held is some(holder) and result is some(kept) {
+    (score, to_beat) = (score_of(raced, model), score_of(holder, model))
+    score_of(kept, model) == max(score, to_beat)
+      and if score > to_beat or (score == to_beat and not has_same_colors(raced, holder)) {
+        kept == raced
+      } else {
+        differs_only_in_color(kept, holder)
+      }
+  }
 
   if not has_same_shapes(raced, model) { return held }
   holder = held else return raced
   repainted = painted_like(holder, raced)
   lead = score_of(raced, model) - score_of(holder, model)
+
+  // Painting the record doesn't change its score.
+  proof colors.moves_no_image(repainted, holder)
 
   // A tie in new colors hangs as it was raced, since twins may have swapped places.
   if lead > 0 or (lead == 0 and repainted != holder) { raced } else { repainted }

@@ -2,6 +2,7 @@
 // is why every target can be made.
 import ./camera { columns, first_tick, preview, rows }
 import ./codes { decode }
+import ./colors { has_same_colors }
 import ./judge { Score, Silhouette, is_overlap, perfect, score_photo, silhouette }
 import ./runners { Runner, Setting, rows_per_lane }
 import ./solutions
@@ -57,8 +58,7 @@ pub proof fn only_silhouettes_count(lineup: [Runner], other: [Runner], solution:
 
 // The solution's shapes with none of its settings, spread along the top and the bottom in turn.
 pub fn deal(solution: [Runner]) -> List<Runner> {
-  claim has_same_shapes(result, solution)
-  claim every position, runner in result { runner.color == solution[position].color }
+  claim has_same_shapes(result, solution) and has_same_colors(result, solution)
   claim never panics
 
   lanes = if solution == solutions.horse { horse_lanes[..] } else { dealt_lanes[..] }

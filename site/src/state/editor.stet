@@ -38,7 +38,9 @@ pub helper editor(first_lineup: List<Runner>, on.touch: Runner, on.keep: List<Ru
     settle()
   }
 
-  pub fn paint(color: Color) { replace_lineup(painted(@lineup, @selected, color), @selected) }
+  pub fn paint(color: Color) {
+    replace_lineup(painted(@lineup, @selected, color), @selected)
+  }
 
   pub fn replace_runner(next: Runner) {
     if @grip is not none { settle() }
