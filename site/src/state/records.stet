@@ -74,7 +74,9 @@ pub helper challenge_record(entry: album.entry, model: List<Runner>) {
     @own = holder_after(own_best(), raced, model)
     @added_at = entry.label?.added_at
     save(raced)
-    save_own_if_better()
+
+    // An earlier race may not have been saved. Judging is slow, so it's done only if that's possible.
+    if @own != raced and @own != @lineup { save_own_if_better() }
   }
 
   // A challenge that was deleted, and opened again, starts with no record.
