@@ -40,13 +40,14 @@ It's on the front page, under the gallery.
 All but the last are about the plain functions in site/src/rules. No proof says what the page passes to them, or what it draws.
 
 - **Each column shows exactly what covered the slit at one numbered tick.** Each row of it has the frontmost shape that was over the slit then, and is blank only if none was (`camera.stet`). A shape waits clear of the slit, and then moves and turns steadily (`runners.stet`). Which points it covers, and what each notch is worth, are only tested.
-- **The preview and the raced result are identical.** A race's film is always the preview's first columns, and at the finish it's all of them, however the race was paused, rewound or skipped. Only a finished race has a verdict, which is the preview's score (`races.stet`). Painting the film is only tested.
-- **Every target can be made with the shapes and settings offered.** A target is the photograph of a lineup, whether it's the gallery's or a friend's, and you're dealt that lineup's shapes. From any settings, moving just the sliders that are offered reaches the target's photograph, and scores 100%. A slider that's withheld couldn't have changed the photograph (`puzzles.stet`). That those are Spin and Tilt for a disc or a ring, that the page offers the rest, and that the deal doesn't give the answer away, are only tested.
+- **The preview and the raced result are identical.** A race's film is always the preview's first columns, and at the finish it's all of them, however the race was paused, rewound or skipped. Only a finished race has a verdict, which is the preview's score (`races.stet`). Drawing the film is only tested.
+- **Every target can be made with the shapes and settings offered.** A target is the photograph of a lineup, whether it's the gallery's or a friend's, and you're dealt that lineup's shapes, in its colors. From any settings and colors, moving just the sliders that are offered reaches the target's silhouette, and scores 100%. A slider that's withheld couldn't have changed the photograph (`puzzles.stet`). That those are Spin and Tilt for a disc or a ring, that the page offers the rest, and that the deal doesn't give the answer away, are only tested.
 - **A photograph is judged by overlap alone.** Its score is the area that it shares with the target, out of the area that either covers, rounded down to a tenth of a percent. It's 100% exactly when the silhouettes are the same, and the shapes' colors and order make no difference (`judge.stet`, `puzzles.stet`).
+- **Painting a shape changes only its color.** Its kind, size and settings stay, and so does every other shape. Each point of the photograph shows the same shape as before (`colors.stet`). That the menu paints the selected shape, and in no other picture or challenge, is only tested.
 - **A link or saved work gives back the lineup that it was made from,** for any one to twelve shapes. A code is read only if it's exactly what some such lineup is written as (`codes.stet`). That a code means the same in a later version is only tested.
 - **A ticket gives back exactly the name and the lineup that it was made from,** and has only ASCII letters, digits and hyphens. The ticket is what follows `#challenge/`. Trimming and counting a name are only tested.
 - **A link that's cut short anywhere in its ticket, or has one character of it mistyped as another letter or digit, is refused,** even if that's in the name. The first version's links have no checksum, so this isn't true of them, and they still open (`links.stet`). That a refused link adds nothing to the album is only tested.
-- **Entering a race never loses a best photograph, or replaces it with a worse one,** in the gallery or on a challenge. A race with the target's shapes takes the record if there's none or it scores more, and the gallery's other records stay as they were (`bests.stet`). Keeping the records in the browser is only tested.
+- **Entering a race never loses a best photograph, or replaces it with a worse one,** in the gallery or on a challenge. A race with the target's shapes takes the record if there's none, if it scores more, or if it ties in new colors. Otherwise the record keeps its settings and its score. Either way it ends in the race's colors, and the gallery's other records stay as they were (`bests.stet`). Keeping the records in the browser is only tested.
 - **No two pictures or challenges have a storage key in common, and none has one of the gallery's** (`items.stet`). That the page saves and erases only under the right one's keys is only tested.
 - Photographing, racing and scoring a lineup always end, and never panic. Dealing shapes and reading a code or a ticket never panic either.
 - **The page calls the album's `delete` only after a question has been answered yes** (`app.stet`). That the question names the right thing is only tested.
@@ -54,14 +55,15 @@ All but the last are about the plain functions in site/src/rules. No proof says 
 ### Only tested
 
 - **The geometry.** Whole photographs are compared with a separate model in real numbers, for the gallery, for generated lineups, and for every notch of speed, spin and tilt. The model lets a point within 0.013 rows of an edge fall either way, so the gallery's photographs also have checksums.
-- **The painting.** For one lineup that has every shape and color, every pixel of the canvas is read back from the preview, the finished race, the saved PNG and a friend's target. The gallery's cards, the outlines and a part-run film are read at sampled points. So is the track, which is painted with smooth curves.
+- **The drawing.** For one lineup that has every shape and color, every pixel of the canvas is read back from the preview, the finished race, the saved PNG and a friend's target. The gallery's cards, the outlines and a part-run film are read at sampled points. So is the track, which is drawn with smooth curves.
 - **The page's wiring.** Each of the gallery's targets, and a challenge with a spinning disc and ring, is made with the page's own sliders, and each slider stops at every notch. The verdict and the record are of the lineup that was raced, even if another tab changes the work.
+- **Colors on the page.** A painted shape is read back from its button, the photograph, the track, the race, the saved PNG and its card. So are the colors after a reload, Undo, Reset, hints and Back to my best.
 - **Old links and saved work.** The first version's codes are written out for every shape, color and size, for the ends of each setting, and for each picture. If one of those tests fails, mend the code and not the test, since people have these codes.
 - **Hints** lead to a perfect picture, move as few sliders as any way of reaching the target's settings would, and never empty a place that's filled.
 - **The album.** Its order, names, duplicates and deletions, Back to my best, full storage, and that work from before the album still opens.
-- **Several tabs.** If another tab saves over a record in the instant that it's won, the tab that won it saves it again. A tab doesn't bring back what another has deleted, even if it hasn't heard.
+- **Several tabs.** If another tab saves over a record in the instant that it's won, the tab that won it saves it again, and so it does for a gallery card's new colors. A tab doesn't bring back what another has deleted, even if it hasn't heard.
 - **Speed.** test/full_album.mjs opens the built front page with 100 pictures and 100 challenges, each of twelve large, slow shapes, and fails if that takes two seconds. It took 0.8 s when it was written.
-- That no gallery picture is dealt with a medal already won, that the horse's shapes are dealt apart, dragging and Undo, that the tools don't move when they're used, that the verdict fits the track, and that a phone's layout stays still in a race.
+- That no gallery picture is dealt with a medal already won, that the horse's shapes are dealt apart, dragging and Undo, that the tools don't move when they're used, that Undo and Redo stay side by side, that the Color menu fits a phone, that the verdict fits the track, and that a phone's layout stays still in a race.
 
 Four conditions are `tested claim`s, which tests and development builds check after every event, and a release doesn't. A puzzle's lineup always has its target's shapes, the studio's has from one to twelve, a race on show is always of the lineup that's being worked on, and that lineup is always the one that was last given to the storage.
 
@@ -73,6 +75,8 @@ Four conditions are `tested claim`s, which tests and development builds check af
 - The canvas has one exact column for each tick, and the browser smooths them as it scales it to fit.
 - The first version's links go on opening, and being added to the album. They have no checksum, so one that's cut between two shapes, or mistyped into another valid code, opens a different picture and adds a card for it. Several mistakes in a newer link can cancel out.
 - A record that another tab saves over is lost if its own tab closes in that same instant.
+- While the Color menu has the focus, a letter chooses a color, as in any menu. So R paints the shape red, and doesn't run the race.
+- A tab that's still running a version from before painting takes painted work and records for damaged ones, and may save over them. Reload it first.
 - If the browser's storage is full, the page says that it couldn't save, and the unsaved work is lost on leaving its screen.
 - Going Back to a deleted challenge's link, or restoring a closed tab that had it, opens that link, and so adds the challenge again as dealt.
 - Work on a challenge with a gallery picture's very lineup used to be that picture's work too. It stays with the gallery.
