@@ -75,8 +75,7 @@ pub helper challenge_record(entry: album.entry, model: List<Runner>) {
     @added_at = entry.label?.added_at
     save(raced)
 
-    // An earlier race may not have been saved. Judging is slow, so it's done only if that's
-    // possible.
+    // An earlier race may be unsaved. Judging is slow, so this first rules out the usual cases.
     if @own != raced and @own != @lineup { save_own_if_better() }
   }
 
