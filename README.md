@@ -37,20 +37,21 @@ It's on the front page, under the gallery.
 
 ### Proved
 
-All but the last are about the plain functions in site/src/rules. No proof says what the page passes to them, or what it draws.
+A **lineup** is a picture's shapes, with their colors and settings. All but the last of these proofs are about the plain functions in site/src/rules. That the page gives them the right lineup, and draws and stores their answers correctly, is only tested.
 
-- **Each column shows exactly what covered the slit at one numbered tick.** Each row of it has the frontmost shape that was over the slit then, and is blank only if none was (`camera.stet`). A shape waits clear of the slit, and then moves and turns steadily (`runners.stet`). Which points it covers, and what each notch is worth, are only tested.
-- **The preview and the raced result are identical.** A race's film is always the preview's first columns, and at the finish it's all of them, however the race was paused, rewound or skipped. Only a finished race has a verdict, which is the preview's score (`races.stet`). Drawing the film is only tested.
-- **Every target can be made with the shapes and settings offered.** A target is the photograph of a lineup, whether it's the gallery's or a friend's, and you're dealt that lineup's shapes, in its colors. From any settings and colors, moving just the sliders that are offered reaches the target's silhouette, and scores 100%. A slider that's withheld couldn't have changed the photograph (`puzzles.stet`). That those are Spin and Tilt for a disc or a ring, that the page offers the rest, and that the deal doesn't give the answer away, are only tested.
+- **Each column shows exactly what covered the slit at one numbered tick.** Each row of it has the frontmost shape that was over the slit then, and is blank only if none was (`camera.stet`). A shape waits clear of the slit, and then moves and turns steadily (`runners.stet`). The shapes' outlines, and the speed or angle that each notch of a slider stands for, are only tested.
+- **The preview and the raced result are identical.** A race's photograph is always the preview's first columns, and at the finish it's all of them, however the race was paused, rewound or skipped. Only a finished race has a verdict, which is the preview's score (`races.stet`).
+- **Every target can be made with the shapes and settings offered.** A target is the photograph of a lineup, whether it's the gallery's or a friend's, and you're dealt that lineup's shapes, in its colors. From any settings and colors, the sliders that are offered can reach 100%. A slider that's disabled couldn't have changed the photograph (`puzzles.stet`). Which sliders are disabled (Spin and Tilt, for a disc or a ring), and that the deal doesn't give the answer away, are only tested.
 - **A photograph is judged by overlap alone.** Its score is the area that it shares with the target, out of the area that either covers, rounded down to a tenth of a percent. It's 100% exactly when the silhouettes are the same, and the shapes' colors and order make no difference (`judge.stet`, `puzzles.stet`).
-- **Painting a shape changes only its color.** Its kind, size and settings stay, and so does every other shape. Each point of the photograph shows the same shape as before (`colors.stet`). That the menu paints the selected shape, and in no other picture or challenge, is only tested.
-- **A link or saved work gives back the lineup that it was made from,** for any one to twelve shapes. A code is read only if it's exactly what some such lineup is written as (`codes.stet`). That a code means the same in a later version is only tested.
-- **A ticket gives back exactly the name and the lineup that it was made from,** and has only ASCII letters, digits and hyphens. The ticket is what follows `#challenge/`. Trimming and counting a name are only tested.
-- **A link that's cut short anywhere in its ticket, or has one character of it mistyped as another letter or digit, is refused,** even if that's in the name. The first version's links have no checksum, so this isn't true of them, and they still open (`links.stet`). That a refused link adds nothing to the album is only tested.
-- **Entering a race never loses a best photograph, or replaces it with a worse one,** in the gallery or on a challenge. A race with the target's shapes takes the record if there's none, if it scores more, or if it ties in new colors. Otherwise the record keeps its settings and its score. Either way it ends in the race's colors, and the gallery's other records stay as they were (`bests.stet`). Keeping the records in the browser is only tested.
-- **No two pictures or challenges have a storage key in common, and none has one of the gallery's** (`items.stet`). That the page saves and erases only under the right one's keys is only tested.
-- Photographing, racing and scoring a lineup always end, and never panic. Dealing shapes and reading a code or a ticket never panic either.
-- **The page calls the album's `delete` only after a question has been answered yes** (`app.stet`). That the question names the right thing is only tested.
+- **Painting a shape changes only its color.** Its kind, size and settings stay, and so does every other shape. Each point of the photograph shows the same shape as before (`colors.stet`).
+- **A link or saved work gives back the lineup that it was made from,** for any one to twelve shapes (`codes.stet`). That it means the same in a later version is only tested.
+- **A link gives back exactly the name that was sent.** Its ticket, which is what follows `#challenge/`, has only ASCII letters, digits and hyphens (`links.stet`). Trimming and counting a name are only tested.
+- **A link is refused if its ticket is cut short, or has one character mistyped as another letter or digit,** even in the name (`links.stet`). This isn't true of the first version's links, which have no checksum and still open.
+- **Finishing a race never loses a record or lowers its score,** in the gallery or on a challenge, and leaves the gallery's other records alone. A better race takes the record, and a worse one leaves its settings as they were (`bests.stet`). This doesn't protect a record's colors, which any race replaces. A record that can't be read counts as none.
+- **A card has the colors of your latest finished race.** This is proved only shape by shape: Shape 1 in the record takes the color of Shape 1 in the race, and so on (`bests.stet`). If two shapes of one kind and size have changed places, the card can have their colors the wrong way round, even after a race at 100%. REVIEWS.md has examples.
+- **Each picture and challenge in the album has its own place in the browser's storage,** apart from the others and from the gallery (`items.stet`).
+- **Photographing, racing and scoring always end, and never crash.** Dealing shapes, and reading a link or a saved lineup, never crash either.
+- **Delete erases nothing until its question has been answered yes** (`app.stet`). That the question names the right thing is only tested. The proof doesn't cover what the page clears up by itself, which is a new picture that didn't fit in the storage, or the remains of something that another tab deleted.
 
 ### Only tested
 
