@@ -42,3 +42,44 @@ A first-version link that's cut between two shapes also opens another picture, b
 - Widths from 320 to 1,400 pixels. Undo and Redo stayed together, and the page didn't scroll sideways.
 
 I didn't try touch, the saved PNG or any other browser.
+
+## 2027-01-09, at 425e49b
+
+A second look at the same code, in Chromium, where the review above didn't go. Its two bugs are still open. I found two smaller ones, and no wrong photograph or score. Touch was emulated, with no real phone.
+
+### Bugs
+
+**1. On a small phone held sideways, the photograph blocks the way to the sliders.**
+
+- Input: on a touch screen of 667 by 331, open the saucer with its work at 100%. Swipe up once from above the photograph. It now takes all of the screen but the top 45 pixels and a thin margin on each side. Swipe up again, from (333, 240), to go on to the sliders.
+- Right answer: ordinary swipes reach the sliders, Hint and Undo, as they do when the phone is upright. No gallery picture can be finished by dragging alone.
+- What it did: the page didn't move. The swipe dragged the disc to lane 9, and the saved work fell to 16.8%, with Undo out of sight. The photograph is 376 pixels high, so a little further down it covers the screen from top to bottom. There, none of 15 swipes spread across it scrolled, and only the 20-pixel margins did. It's also as tall as the screen at 667 by 375, 640 by 360 and 568 by 320, but not at 844 by 390.
+
+**2. The target vanishes if the browser's graphics restart.**
+
+- Input: open the cat with accelerated canvases, and restart the GPU process, as a driver's reset would. I forced it with DevTools' `Browser.crashGpuProcess`. Wait four seconds, and press Hint twice.
+- Right answer: the gray cat is there, since it's what the player has to make.
+- What it did: the shapes and the track were drawn, but the target and its outline were gone, and four of the five shapes' buttons were blank. Nothing said why. Racing and then "Keep adjusting" brought the target back. No work was lost.
+
+### For the owner to decide
+
+I saw each of these. The first two change saved work unasked, and Undo ends with its screen.
+
+- **Scrolling on an upright phone moves a slider, if the finger lands on one.** At 390 by 750, with the saucer at 100%, I swiped straight down from the left part of Start, to get back to the race button. The page scrolled, and the dome also went to tick 45, for 62.7%. A bare slider does this in Chromium too, but here a swipe on the photograph doesn't scroll, and sliders take much of what's left.
+- **Double-clicking a card can move a slider on the screen that it opens.** At 1366 by 768, with the saucer's work at 100% and its card under (120, 680), a double click there left it at 66.2%, also after a reload. A picture in the album was changed in the same way. The second click didn't press Reset or Remove.
+- **A medal that didn't fit in the storage hangs on its card, but making room doesn't save it.** I won the saucer with full storage, dismissed the warning, and deleted a picture. The card said "Gold, 100%", with no warning on show, and had no medal after a reload. Another gallery race in that tab does save it.
+- **In a dark high-contrast mode the tick's marker and ruler are invisible,** and coal shapes lie on black. Help still says to slide the marker.
+- **The release is a blank page if it's served from a folder,** such as /game/. That's Stet's default, but README.md doesn't say so, and app.stet says "any static host".
+
+### What I tried, and found sound
+
+- 150 random challenges of one to twelve shapes, with many twins and many settings at their ends. Each target, preview and raced photograph matched my own model in real numbers, apart from points within 0.03 rows of an edge. Their 2,990 hints always led to 100%, and each record was the lineup that was raced. At 600 ticks, the track's slit matched the photograph's column.
+- The PNG that's really downloaded, for a painted horse, matched the race in every pixel.
+- Dragging and sliding by touch, dragging off the photograph, and one Undo for each.
+- Double-tapping Delete with the question's own Delete under the finger, and holding Enter on it. Neither deleted anything. Rename and Delete kept to the right card while another tab reordered the list.
+- Keys with a dialog open, in a name, on a slider, after the focused button was disabled, and with a Russian layout.
+- Back and Forward through the studio, a race in a hidden tab, and Undo after switching tabs.
+- Storage that the browser blocks, where the page warns and still plays. Names with a byte order mark, a zero byte or half an emoji, and addresses such as `#__proto__`.
+- 400 changes of screen, with memory steady near 30 MB. With the processor slowed six times, twelve large shapes took 0.4 s for a slide and 6 s for a race.
+
+I didn't try any other browser, or a screen reader.
