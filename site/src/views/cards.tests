@@ -135,3 +135,88 @@ test "work and records from before shapes could be painted open as they were" {
   expect shapes(tab) == "teal dome, purple disc" and everything(tab) == before
   expect readings(tab) == "0.5×, 1° right, 45° left, 9, tick 85"
 }
+
+// Twins are shapes of one kind and size.
+
+fn solve_by_hints(tab: BrowserTab) {
+  while overlap(tab) != "100%" { tab.click("Hint") }
+}
+
+// Selects a shape by its number, and moves it. `tick` is when it starts.
+fn put(tab: BrowserTab, number: Int, lane: Int, tick: Int) {
+  tab.click(css(".shapes button:nth-child({number})"))
+  slide(tab, "Lane", lane)
+  slide(tab, "Start", tick / 5)
+}
+
+// Reads the one card that hangs at some ticks and rows, and comes back.
+fn hung(tab: BrowserTab, list: Str, points: [(Int, Int)]) -> Text {
+  address = tab.address()
+  tab.click("Gallery")
+  tab.reload()
+  develop_cards()
+  colors = points.map(((tick, row)) => card_at(tab, list, tick, row)).join(" and ")
+  medal = tab.texts(css(".won")).join(" and ")
+  tab.visit(address)
+  "{colors}: {medal}"
+}
+
+test "the horse hangs as it was raced when its leg and its tail have changed places" {
+  set_time_limit(120s)
+  leg_and_tail = [(350, 170), (490, 95)]
+  tab = open_tab("/#horse")
+  put(tab, 1, 34, 150)
+  put(tab, 4, 19, 290)
+  solve_by_hints(tab)
+  race(tab)
+  expect hung(tab, "gallery", leg_and_tail) == "coal and brown: Gold, 100%"
+  tab.click("Reset")
+  solve_by_hints(tab)
+  race(tab)
+  expect hung(tab, "gallery", leg_and_tail) == "brown and coal: Gold, 100%"
+  expect tab.is_disabled("Back to my best")
+
+  record = tab.stored(:local, "best")
+  tab.click("Reset")
+  race(tab)
+  expect tab.is_visible("No medal yet") and tab.stored(:local, "best") == record
+}
+
+test "the dinosaur's front leg is red on its card, whichever shape made it" {
+  set_time_limit(120s)
+  legs = [(370, 205), (435, 205)]
+  tab = open_tab("/#dinosaur")
+  solve_by_hints(tab)
+  race(tab)
+  put(tab, 1, 37, 235)
+  paint(tab, 2, "red")
+  for (tick, score) in [(175, "97.5%"), (170, "100%")] {
+    put(tab, 2, 37, tick)
+    race(tab)
+    expect overlap(tab) == score and hung(tab, "gallery", legs) == "red and teal: Gold, 100%"
+  }
+}
+
+test "a challenge's twins take their colors from the nearest in a race that wins a medal" {
+  set_time_limit(120s)
+  discs = [(300, 120), (500, 120)]
+  tab = open_tab("/#challenge/0u2o207cc0u7o607cc")
+  for (red, blue, score, card) in [
+    (100, 300, "100%", "red and blue"),
+    (300, 100, "100%", "blue and red"),
+    (105, 295, "80.9%", "red and blue"),
+  ] {
+    put(tab, 1, 24, red)
+    put(tab, 2, 24, blue)
+    race(tab)
+    expect overlap(tab) == score and hung(tab, "challenges", discs) == "{card}: Gold, 100%"
+  }
+
+  for number in [1, 2] {
+    paint(tab, number, "green")
+    put(tab, number, 24, 200)
+  }
+
+  race(tab)
+  expect overlap(tab) == "0%" and hung(tab, "challenges", discs) == "red and blue: Gold, 100%"
+}
