@@ -2,9 +2,10 @@
 // lineups are kept, and they're judged afresh, so a score always belongs to its photograph.
 import json { Json }
 import ./codes { encode, most_runners }
-import ./colors { differs_only_in_color, has_same_colors, painted_like }
+import ./colors { differs_only_in_color, painted_like }
+import ./judge { Medal }
 import ./pictures { Picture, solution }
-import ./puzzles { has_same_shapes, restore, score_of }
+import ./puzzles { has_same_shapes, is_same_shape, restore, score_of }
 import ./runners { Runner }
 
 // Each picture's name, with its best lineup's code.
@@ -57,6 +58,35 @@ pub fn beats(raced: [Runner], held: List<Runner>?, model: [Runner]) -> Bool {
   score_of(raced, model) > score_of(holder, model)
 }
 
+// The colors that a worse race must leave on a card, however it pairs the twins.
+spec fn has_right_colors(kept: [Runner], was: [Runner], raced: [Runner], score: Int) -> Bool {
+  every at, shape in was {
+    if not has_twin(was, at) {
+      kept[at].color == raced[at].color
+    } else if score < Medal.bronze.least {
+      kept[at].color == shape.color
+    } else {
+      every other in 0..raced.size {
+        if stand_alone_together(was, at, raced, other) { kept[at].color == raced[other].color }
+      }
+    }
+  }
+}
+
+spec fn has_twin(lineup: [Runner], at: Int) -> Bool {
+  any other, twin in lineup { other != at and is_same_shape(twin, lineup[at]) }
+}
+
+// Whether two twins have one lane and start, and no other of their twins is there in either lineup.
+spec fn stand_alone_together(card: [Runner], hung: Int, raced: [Runner], other: Int) -> Bool {
+  (every at, shape in card { stands_in_for(shape, raced[other]) == (at == hung) })
+    and (every at, shape in raced { stands_in_for(shape, card[hung]) == (at == other) })
+}
+
+spec fn stands_in_for(a: Runner, b: Runner) -> Bool {
+  is_same_shape(a, b) and a.lane == b.lane and a.start == b.start
+}
+
 // The lineup that holds a record after a race.
 pub fn holder_after(held: List<Runner>?, raced: List<Runner>, model: [Runner]) -> List<Runner>? {
   require if held is some(holder) { has_same_shapes(holder, model) }
@@ -64,18 +94,15 @@ pub fn holder_after(held: List<Runner>?, raced: List<Runner>, model: [Runner]) -
   claim if not counts { result == held }
   claim if counts and held is none { result == raced }
 
-  // Whatever the race scores, the card takes its colors.
-  claim if counts {
-    result is some(kept) and has_same_shapes(kept, model) and has_same_colors(kept, raced)
-  }
+  claim if counts { result is some(kept) and has_same_shapes(kept, model) }
 
   claim if counts and held is some(holder) and result is some(kept) {
     (score, to_beat) = (score_of(raced, model), score_of(holder, model))
     score_of(kept, model) == max(score, to_beat)
-      and if score > to_beat or (score == to_beat and not has_same_colors(raced, holder)) {
+      and if score >= to_beat {
         kept == raced
       } else {
-        differs_only_in_color(kept, holder)
+        differs_only_in_color(kept, holder) and has_right_colors(kept, holder, raced, score)
       }
   }
 

@@ -92,7 +92,7 @@ pub fn has_same_shapes(lineup: [Runner], other: [Runner]) -> Bool {
 }
 
 // The player chooses the colors, so a puzzle fixes only each shape's kind and size.
-fn is_same_shape(a: Runner, b: Runner) -> Bool { a.shape == b.shape and a.radius == b.radius }
+pub fn is_same_shape(a: Runner, b: Runner) -> Bool { a.shape == b.shape and a.radius == b.radius }
 
 spec fn with_notch(runner: Runner, setting: Setting, notch: Int) -> Runner {
   var moved = runner
