@@ -16,7 +16,8 @@ It's written in Stet. Stet's pages are experimental, and this one has only been 
 - **Color** paints the selected shape, as one step to undo, and changes nothing else. Its kind and size stay fixed, and the target stays gray. **Reset** puts back the dealt colors with the dealt settings, and a hint never changes a color.
 - Slide the marker under the photograph to see the track at any column's tick.
 - **Run the race** to watch the photograph develop and have it judged. An overlap of 70% wins bronze, 85% silver and 95% gold. Once you have a medal, your best photograph hangs in the gallery.
-- **A card has the colors of your latest finished race,** and painting without racing leaves it alone. A race that scores less than the record gives each shape its color and moves none, so the medal and the score stay. One that ties in new colors hangs just as it was raced. A card with no medal stays gray.
+- **A race that equals or beats the record hangs exactly as it was raced.** Painting without racing leaves a card alone, and a card with no medal stays gray.
+- **A worse race paints the card and moves none of its shapes,** so the medal and the score stay. A shape with no **twin**, which is another of its kind and size, takes its own color in that race. If the race wins a medal, the card's twins are paired with the race's, one to one, and each takes its partner's color. The nearest pair comes first, adding the notches of Lane and Start between them, and ties go to the card's lowest-numbered shape, and then the race's. If it wins no medal, twins keep their colors.
 - **Back to my best** restores the record's settings and colors, as one step to undo.
 - **Make your own** opens the studio, where you can race up to twelve shapes and send the picture to a friend as a challenge.
 
@@ -47,8 +48,8 @@ A **lineup** is a picture's shapes, with their colors and settings. All but the 
 - **A link or saved work gives back the lineup that it was made from,** for any one to twelve shapes (`codes.stet`). That it means the same in a later version is only tested.
 - **A link gives back exactly the name that was sent.** Its ticket, which is what follows `#challenge/`, has only ASCII letters, digits and hyphens (`links.stet`). Trimming and counting a name are only tested.
 - **A link is refused if its ticket is cut short, or has one character mistyped as another letter or digit,** even in the name (`links.stet`). This isn't true of the first version's links, which have no checksum and still open.
-- **Finishing a race never loses a record or lowers its score,** in the gallery or on a challenge, and leaves the gallery's other records alone. A better race takes the record, and a worse one leaves its settings as they were (`bests.stet`). This doesn't protect a record's colors, which any race replaces. A record that can't be read counts as none.
-- **A card has the colors of your latest finished race.** This is proved only shape by shape: Shape 1 in the record takes the color of Shape 1 in the race, and so on (`bests.stet`). If two shapes of one kind and size have changed places, the card can have their colors the wrong way round, even after a race at 100%. REVIEWS.md has examples.
+- **Finishing a race never loses a record or lowers its score,** in the gallery or on a challenge, and leaves the gallery's other records alone. A race that equals or beats the record becomes the record, in every setting and color, and a worse one changes only its colors (`bests.stet`). A record that can't be read counts as none.
+- **After a worse race, a shape with no twin has its raced color, and twins keep theirs unless it won a medal.** If it did, a twin takes the color of the one that was raced in its very lane and start, so long as no other twin is there in the card or the race (`bests.stet`). The pairing of twins is one to one, and nearest first (`twins.stet`). That the other twins get their colors from that pairing, and how it counts nearness and breaks ties, are only tested.
 - **Each picture and challenge in the album has its own place in the browser's storage,** apart from the others and from the gallery (`items.stet`).
 - **Photographing, racing and scoring always end, and never crash.** Dealing shapes, and reading a link or a saved lineup, never crash either.
 - **Delete erases nothing until its question has been answered yes** (`app.stet`). That the question names the right thing is only tested. The proof doesn't cover what the page clears up by itself, which is a new picture that didn't fit in the storage, or the remains of something that another tab deleted.
@@ -59,6 +60,7 @@ A **lineup** is a picture's shapes, with their colors and settings. All but the 
 - **The drawing.** For one lineup that has every shape and color, every pixel of the canvas is read back from the preview, the finished race, the saved PNG and a friend's target. The gallery's cards, the outlines and a part-run film are read at sampled points. So is the track, which is drawn with smooth curves.
 - **The page's wiring.** Each of the gallery's targets, and a challenge with a spinning disc and ring, is made with the page's own sliders, and each slider stops at every notch. The verdict and the record are of the lineup that was raced, even if another tab changes the work.
 - **Colors on the page.** A painted shape is read back from its button, the photograph, the track, the race, the saved PNG and its card. So are the colors after a reload, Undo, Reset, hints and Back to my best.
+- **Twins' colors** are compared with a plain model of the rule, for generated cards and races with many twins and many ties.
 - **Old links and saved work.** The first version's codes are written out for every shape, color and size, for the ends of each setting, and for each picture. If one of those tests fails, mend the code and not the test, since people have these codes.
 - **Hints** lead to a perfect picture, move as few sliders as any way of reaching the target's settings would, and never empty a place that's filled.
 - **The album.** Its order, names, duplicates and deletions, Back to my best, full storage, and that work from before the album still opens.
@@ -75,6 +77,7 @@ Four conditions are `tested claim`s, which tests and development builds check af
 - A challenge may be dealt with a medal already won. One grid of twelve large discs starts at 87%.
 - The canvas has one exact column for each tick, and the browser smooths them as it scales it to fit.
 - The first version's links go on opening, and being added to the album. They have no checksum, so one that's cut between two shapes, or mistyped into another valid code, opens a different picture and adds a card for it. Several mistakes in a newer link can cancel out.
+- A worse race can't settle which twin is which. The pairing looks only at Lane and Start, and takes the nearest pair first even if that leaves the rest far apart, so a color can land on another part than you meant. Race the record again, or beat it, to hang exactly what you see.
 - A record that another tab saves over is lost if its own tab closes in that same instant.
 - While the Color menu has the focus, a letter chooses a color, as in any menu. So R paints the shape red, and doesn't run the race.
 - A tab that's still running a version from before painting takes painted work and records for damaged ones, and may save over them. Reload it first.

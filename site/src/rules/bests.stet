@@ -1,12 +1,13 @@
-// The best settings that have been raced for each picture, in the latest race's colors. Only
+// The best settings that have been raced for each picture, painted by the races since. Only
 // lineups are kept, and they're judged afresh, so a score always belongs to its photograph.
 import json { Json }
 import ./codes { encode, most_runners }
-import ./colors { differs_only_in_color, painted_like }
-import ./judge { Medal }
+import ./colors { differs_only_in_color }
+import ./judge { Medal, medal_for }
 import ./pictures { Picture, solution }
-import ./puzzles { has_same_shapes, is_same_shape, restore, score_of }
+import ./puzzles { has_same_shapes, restore, score_of }
 import ./runners { Runner }
+import ./twins { has_right_colors, repainted }
 
 // Each picture's name, with its best lineup's code.
 pub type Best { codes: Map<Text, Text> = Map() }
@@ -58,35 +59,6 @@ pub fn beats(raced: [Runner], held: List<Runner>?, model: [Runner]) -> Bool {
   score_of(raced, model) > score_of(holder, model)
 }
 
-// The colors that a worse race must leave on a card, however it pairs the twins.
-spec fn has_right_colors(kept: [Runner], was: [Runner], raced: [Runner], score: Int) -> Bool {
-  every at, shape in was {
-    if not has_twin(was, at) {
-      kept[at].color == raced[at].color
-    } else if score < Medal.bronze.least {
-      kept[at].color == shape.color
-    } else {
-      every other in 0..raced.size {
-        if stand_alone_together(was, at, raced, other) { kept[at].color == raced[other].color }
-      }
-    }
-  }
-}
-
-spec fn has_twin(lineup: [Runner], at: Int) -> Bool {
-  any other, twin in lineup { other != at and is_same_shape(twin, lineup[at]) }
-}
-
-// Whether two twins have one lane and start, and no other of their twins is there in either lineup.
-spec fn stand_alone_together(card: [Runner], hung: Int, raced: [Runner], other: Int) -> Bool {
-  (every at, shape in card { stands_in_for(shape, raced[other]) == (at == hung) })
-    and (every at, shape in raced { stands_in_for(shape, card[hung]) == (at == other) })
-}
-
-spec fn stands_in_for(a: Runner, b: Runner) -> Bool {
-  is_same_shape(a, b) and a.lane == b.lane and a.start == b.start
-}
-
 // The lineup that holds a record after a race.
 pub fn holder_after(held: List<Runner>?, raced: List<Runner>, model: [Runner]) -> List<Runner>? {
   require if held is some(holder) { has_same_shapes(holder, model) }
@@ -102,20 +74,21 @@ pub fn holder_after(held: List<Runner>?, raced: List<Runner>, model: [Runner]) -
       and if score >= to_beat {
         kept == raced
       } else {
-        differs_only_in_color(kept, holder) and has_right_colors(kept, holder, raced, score)
+        differs_only_in_color(kept, holder)
+          and has_right_colors(kept, holder, raced, score >= Medal.bronze.least)
       }
   }
 
   if not has_same_shapes(raced, model) { return held }
   holder = held else return raced
-  repainted = painted_like(holder, raced)
-  lead = score_of(raced, model) - score_of(holder, model)
+  raced_score = score_of(raced, model)
+  if raced_score >= score_of(holder, model) { return raced }
+  card = repainted(holder, raced, medal_for(raced_score) is not none)
 
   // Painting the record doesn't change its score.
-  proof colors.moves_no_image(repainted, holder)
+  proof colors.moves_no_image(card, holder)
 
-  // A tie in new colors hangs as it was raced, since twins may have swapped places.
-  if lead > 0 or (lead == 0 and repainted != holder) { raced } else { repainted }
+  card
 }
 
 // A challenge's record is kept by itself, as a code. This gives that code after a race.

@@ -15,12 +15,12 @@ test "the best of three races is kept, in whatever order they're run" {
   expect best.lineup(:saucer) == speeds.min().map(saucer_at) and best.lineup(:horse) is none
 }
 
-test "a tie leaves the earlier photograph hanging" {
+test "a tie hangs as it was raced, even in the same colors" {
   var best = Best(), twin = solution(:saucer)
   twin[1].set(:tilt, 3)
   best.enter(:saucer, solution(:saucer))
   best.enter(:saucer, twin)
-  expect best.lineup(:saucer) == solution(:saucer)
+  expect best.lineup(:saucer) == twin
 }
 
 test "a better likeness from other shapes doesn't wipe out a record" {

@@ -21,14 +21,6 @@ pub fn painted(take lineup: List<Runner>, position: Int, color: Color) -> List<R
   lineup
 }
 
-// Each shape takes the color of the one that has its position in `other`.
-pub fn painted_like(lineup: [Runner], other: [Runner]) -> List<Runner> {
-  require lineup.size == other.size
-  claim differs_only_in_color(result, lineup) and has_same_colors(result, other)
-
-  List.filled_by(lineup.size, at => Runner { ..lineup[at], color: other[at].color })
-}
-
 // Every point of the photograph shows the same shape, so painting can't change a score.
 pub proof fn moves_no_image(lineup: [Runner], other: [Runner]) {
   require differs_only_in_color(lineup, other)

@@ -85,6 +85,10 @@ test "a worse race in new colors doesn't hang an earlier race that only tied" {
   set_like(tab, [Runner(:disc, 40, :red, lane: 25, speed: -3)])
   race(tab)
   tied = overlap(tab)
+  expect tab.stored(:local, "best/0E2o404cc") == `"0E2p404cc"`
+
+  // Another tab then ties it in turn.
+  tab.store(:local, "best/0E2o404cc", `"0E2n404cc"`)
   tab.click("Reset")
   paint(tab, 1, "blue")
   race(tab)
