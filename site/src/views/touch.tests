@@ -1,0 +1,60 @@
+// Playing on a phone's touch screen.
+import test_tabs { BrowserTab, css, open_blank_tab, wait }
+import ../looking { make_saucer, overlap, readings }
+
+with test_tabs
+
+fn open_phone(address: Str, width: Int, height: Int) -> BrowserTab {
+  tab = open_blank_tab()
+  tab.add_touch_screen()
+  tab.resize(width, height)
+  tab.visit(address)
+  tab
+}
+
+// This starts again from the top, with the first shape selected.
+fn reopen(tab: BrowserTab) {
+  tab.click("Gallery")
+  tab.click(css("a", showing: "Flying saucer"))
+}
+
+fn scrolled(tab: BrowserTab) -> F64 { -tab.bounding_box(css("main")).y }
+
+// Swipes up the screen, from a point on it.
+fn swipe_up(tab: BrowserTab, x: F64, y: F64, distance: F64) {
+  (page, top) = (css("main"), scrolled(tab))
+  tab.finger_down(page, x, top + y)
+  tab.finger_move(page, x, top + y - distance)
+  tab.finger_up()
+}
+
+fn is_in_sight(tab: BrowserTab, target: Str, height: Int) -> Bool {
+  box = tab.bounding_box(target)
+  box.y >= 0.0 and box.y + box.height <= F64(height)
+}
+
+test "on a sideways phone, swipes beside the photograph lead to every tool and change nothing" {
+  set_time_limit(120s)
+  (width, height) = each((568, 320), (640, 360), (667, 331), (667, 375))
+  tab = open_phone("/#saucer", width, height)
+  make_saucer(tab)
+  reopen(tab)
+  photo = tab.bounding_box(css(".film"))
+  expect photo.height <= F64(height) and photo.width * photo.height <= F64(width * height) / 2.0
+
+  var unseen: List<Text> = ["Hint", "Undo", "Speed", "Spin", "Tilt", "Lane", "Start"]
+  for _ in 0..8 {
+    swipe_up(tab, F64(width) * 0.75, F64(height) * 0.7, 100.0)
+    unseen.retain(tool => not is_in_sight(tab, tool, height))
+  }
+
+  expect unseen == [] and overlap(tab) == "100%"
+
+  // The dome is dragged ten notches to the right.
+  reopen(tab)
+  (surface, scale) = (css(".surface"), photo.width / 400.0)
+  tab.finger_down(surface, 200.0 * scale, 85.0 * scale)
+  tab.finger_move(surface, 250.0 * scale, 85.0 * scale)
+  tab.finger_up()
+  expect readings(tab) == "1×, none, none, 24, tick 250"
+}
