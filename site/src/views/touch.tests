@@ -58,3 +58,17 @@ test "on a sideways phone, swipes beside the photograph lead to every tool and c
   tab.finger_up()
   expect readings(tab) == "1×, none, none, 24, tick 250"
 }
+
+test "on a sideways screen of any size, the photograph fits and leaves half of it to scroll by" {
+  set_time_limit(120s)
+  tab = open_phone(each("/#horse", "/#studio", "/#challenge/0E2o404cc"), 568, 320)
+  for width in [568, 600, 667, 704, 705, 740, 844, 932, 1024, 1400] {
+    for height in [320, 331, 360, 390, 430, 500, 567] {
+      tab.resize(width, height)
+      photo = tab.bounding_box(css(".surface"))
+      expect photo.height <= F64(height) and photo.x >= 0.0 and photo.x + photo.width <= F64(width)
+      expect photo.width * photo.height <= F64(width * height) / 2.0
+      expect photo.width >= 300.0 and not tab.overflows_horizontally(css("html, figcaption"))
+    }
+  }
+}
