@@ -97,6 +97,12 @@ canvas.shape { display: block; width: 2.75rem; height: 2.75rem }
   .result :is(button, .button) { padding-inline: 0.5rem; font-size: 0.8rem }
 }
 
+/* A sideways phone's track only has room for the words. */
+@container (max-width: 16.5rem) {
+  .result :is(.medal, svg) { display: none }
+  .result .row button { padding-inline: 0.25rem }
+}
+
 .race-button { min-width: 9.5rem }
 
 /* The note takes the same room when it's empty, so that a hint moves no button or slider. */

@@ -60,9 +60,14 @@ figcaption strong { color: var(--foreground) }
 
 .ruler input::-moz-range-thumb { width: 16px; height: 16px; border: 0; background: var(--primary) }
 
-/* On a phone the two are stacked. */
-@media (max-width: 44rem) {
+/* They're stacked on an upright phone, and on any screen that's too narrow for both. */
+@media (max-width: 44rem) and (orientation: portrait), (width < 568px) {
   .stage { display: contents }
+}
+
+/* A finger on the photograph doesn't scroll, so it gets at most four fifths of a screen's height. */
+@media (orientation: landscape) {
+  .stage { justify-self: center; width: min(100%, 80svh * 680 / 240 + 1rem) }
 }
 
 /* If there's the height, the photograph stays in sight as the page is scrolled to the sliders. */

@@ -1,6 +1,6 @@
 // Playing on a phone's touch screen.
 import test_tabs { BrowserTab, css, open_blank_tab, wait }
-import ../looking { make_saucer, overlap, readings }
+import ../looking { make_saucer, overlap, race, readings }
 
 with test_tabs
 
@@ -69,6 +69,21 @@ test "on a sideways screen of any size, the photograph fits and leaves half of i
       expect photo.height <= F64(height) and photo.x >= 0.0 and photo.x + photo.width <= F64(width)
       expect photo.width * photo.height <= F64(width * height) / 2.0
       expect photo.width >= 300.0 and not tab.overflows_horizontally(css("html, figcaption"))
+    }
+  }
+}
+
+test "on a sideways phone, the verdict stays within the track" {
+  set_time_limit(120s)
+  tab = open_phone("/#saucer", 568, 320)
+  if each(true, false) { make_saucer(tab) }
+  race(tab)
+  for width in [568, 600, 640, 667, 704, 705, 740, 932] {
+    tab.resize(width, 320)
+    track = tab.bounding_box(css(".track"))
+    for box in tab.bounding_boxes(css(".result, .result *")) {
+      expect box.y > track.y - 1.0 and box.y + box.height < track.y + track.height + 1.0
+      expect box.x > track.x - 1.0 and box.x + box.width < track.x + track.width + 1.0
     }
   }
 }
