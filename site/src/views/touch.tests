@@ -1,6 +1,6 @@
 // Playing on a phone's touch screen.
 import test_tabs { BrowserTab, css, open_blank_tab, wait }
-import ../looking { make_saucer, overlap, race, readings }
+import ../looking { make_saucer, overlap, race, readings, slide }
 
 with test_tabs
 
@@ -86,4 +86,46 @@ test "on a sideways phone, the verdict stays within the track" {
       expect box.x > track.x - 1.0 and box.x + box.width < track.x + track.width + 1.0
     }
   }
+}
+
+fn scroll_to_bottom(tab: BrowserTab) {
+  tab.scroll_by(css(".panel"), 0.0, 5000.0)
+  wait(1s)
+}
+
+// Puts a finger on a slider, this share of the way along it, and moves it through some points,
+// which are measured from there.
+fn stroke(tab: BrowserTab, slider: Str, share: F64, path: [(F64, F64)]) {
+  box = tab.bounding_box(slider)
+  (x, y) = (box.width * share, box.height / 2.0)
+  tab.finger_down(slider, x, y)
+  for (right, down) in path {
+    moved = tab.bounding_box(slider).y - box.y
+    tab.finger_move(slider, x + right, y + down - moved)
+  }
+
+  tab.finger_up()
+}
+
+test "a swipe down from Start scrolls and leaves the dome alone, and a tap there moves it" {
+  set_time_limit(120s)
+  tab = open_phone("/#saucer", 390, 750)
+  make_saucer(tab)
+  tab.click("Shape 1: teal dome")
+  slide(tab, "Lane", 9)
+  tab.click("Undo")
+  scroll_to_bottom(tab)
+  bottom = scrolled(tab)
+  stroke(tab, "Start", 0.15, [(0.0, 40.0)])
+  expect scrolled(tab) < bottom
+  expect readings(tab) == "1×, none, none, 24, tick 200" and overlap(tab) == "100%"
+  expect tab.is_enabled("Redo") and tab.value("Start") == "40"
+  tab.reload()
+  expect overlap(tab) == "100%"
+
+  scroll_to_bottom(tab)
+  stroke(tab, "Start", 0.15, [])
+  expect readings(tab) == "1×, none, none, 24, tick 45"
+  tab.click("Undo")
+  expect overlap(tab) == "100%" and tab.is_disabled("Undo")
 }
