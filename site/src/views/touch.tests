@@ -1,6 +1,7 @@
 // Playing on a phone's touch screen.
-import test_tabs { BrowserTab, css, open_blank_tab, wait }
-import ../looking { make_saucer, overlap, race, readings, slide }
+import json
+import test_tabs { BrowserTab, css, open_blank_tab, role, wait }
+import ../looking { everything, make_saucer, overlap, race, readings, slide }
 
 with test_tabs
 
@@ -128,4 +129,68 @@ test "a swipe down from Start scrolls and leaves the dome alone, and a tap there
   expect readings(tab) == "1×, none, none, 24, tick 45"
   tab.click("Undo")
   expect overlap(tab) == "100%" and tab.is_disabled("Undo")
+}
+
+// The sliders that a screen has. The marker under the photograph is one too.
+fn sliders(tab: BrowserTab) -> List<Text> {
+  labels: List<Text> = ["Tick", "Speed", "Spin", "Tilt", "Lane", "Start", "Size"]
+  found = labels.filter(label => tab.count(role(:field, label)) == 1)
+  expect found.size == tab.count(css("input[type=range]"))
+  found
+}
+
+// All that the page shows and has saved.
+fn state_of(tab: BrowserTab) -> Text {
+  thumbs = sliders(tab).map(label => tab.value(label)).join(" ")
+  "{tab.screen()} {thumbs} {tab.address()} {json.encode(everything(tab))}"
+}
+
+test "no swipe that scrolls changes anything, whichever slider it starts on" {
+  set_time_limit(120s)
+  tab = open_phone(each("/#saucer", "/#studio"), 390, 750)
+
+  // Without this the studio's opening picture isn't in the album yet.
+  if each(true, false) {
+    for lane in [8, 9] { slide(tab, "Lane", lane) }
+    tab.click("Undo")
+    tab.click("Run the race")
+    tab.click("Pause")
+  }
+
+  before = state_of(tab)
+  swipes: List<List<(F64, F64)>> = [
+    [(0.0, 38.0)],
+    [(-20.0, 38.0)],
+    [(32.0, 32.0), (40.0, 38.0)],
+    [(10.0, 0.0), (10.0, 24.0), (45.0, 38.0)],
+  ]
+
+  for slider in sliders(tab) {
+    for at, path in swipes {
+      scroll_to_bottom(tab)
+      bottom = scrolled(tab)
+      stroke(tab, slider, 0.1 + 0.15 * F64(at), path)
+      expect scrolled(tab) < bottom and state_of(tab) == before
+    }
+  }
+}
+
+test "a tap or a slide sets any slider, and each is one step to undo" {
+  set_time_limit(120s)
+  tab = open_phone("/#studio", 390, 750)
+  for slider in sliders(tab) {
+    scroll_to_bottom(tab)
+    (width, first) = (tab.bounding_box(slider).width, tab.value(slider))
+    stroke(tab, slider, 0.99, [])
+    expect tab.value(slider) == tab.attribute(slider, "max") and first != tab.value(slider)
+
+    // Once it's sliding, a finger may wander.
+    stroke(tab, slider, 0.5, [(-30.0, 0.0), (-width / 2.0, 30.0)])
+    expect tab.value(slider) == tab.attribute(slider, "min")
+    if slider == "Tick" { continue }
+    tab.click("Undo")
+    expect tab.value(slider) == tab.attribute(slider, "max")
+    tab.click("Undo")
+    expect tab.value(slider) == first and tab.is_disabled("Undo")
+  }
 }
