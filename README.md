@@ -21,7 +21,7 @@ It's written in Stet. Stet's pages are experimental, and this one has only been 
 - **Back to my best** restores the record's settings and colors, as one step to undo.
 - **Make your own** opens the studio, where you can race up to twelve shapes and send the picture to a friend as a challenge.
 
-On a phone, a finger on the photograph drags shapes, and a swipe anywhere else scrolls. Held sideways, from 568 by 320 up, the photograph is beside the track, fits the screen, and covers half of it at most.
+On a phone, a finger on the photograph drags shapes, and a swipe anywhere else scrolls and changes nothing, even from a slider. A slider is set by a tap, or once the finger has slid 16 pixels along it or lifts. Held sideways, from 568 by 320 up, the photograph is beside the track, fits the screen, and covers half of it at most.
 
 Work is kept in the browser at each change, and a raced photograph can be saved as a PNG. Press ? for the keys.
 
@@ -66,6 +66,7 @@ A **lineup** is a picture's shapes, with their colors and settings. All but the 
 - **Old links and saved work.** The first version's codes are written out for every shape, color and size, for the ends of each setting, and for each picture. If one of those tests fails, mend the code and not the test, since people have these codes.
 - **Hints** lead to a perfect picture, move as few sliders as any way of reaching the target's settings would, and never empty a place that's filled.
 - **The album.** Its order, names, duplicates and deletions, Back to my best, full storage, and that work from before the album still opens.
+- **Touch,** which is emulated. Swipes in four directions from each slider change nothing that's shown or saved, and taps and slides still set it. The photograph is measured on seventy sideways screens.
 - **Several tabs.** If another tab saves over a record in the instant that it's won, the tab that won it saves it again, and so it does for a gallery card's new colors. A tab doesn't bring back what another has deleted, even if it hasn't heard.
 - **Speed.** test/full_album.mjs opens the built front page with 100 pictures and 100 challenges, each of twelve large, slow shapes, and fails if that takes two seconds. It took 0.8 s when it was written.
 - That no gallery picture is dealt with a medal already won, that the horse's shapes are dealt apart, dragging and Undo, that the tools don't move when they're used, that Undo and Redo stay side by side, that the Color menu fits a phone, that the verdict fits the track, and that a phone's layout stays still in a race.

@@ -14,8 +14,8 @@ select { width: auto }
 
 .sliders { display: grid; grid-template-columns: repeat(auto-fit, minmax(8.5rem, 1fr)); gap: 0.6rem 1.5rem }
 .slider { display: grid; grid-template-columns: auto 1fr; align-content: start; gap: 0.15rem }
-.slider input, .slider small { grid-column: 1 / -1; width: 100%; margin: 0 }
-.slider input { height: 1.6rem }
+.slider :global(input), .slider small { grid-column: 1 / -1; width: 100%; margin: 0 }
+.slider :global(input) { height: 1.6rem }
 .slider small { color: var(--muted-foreground); font-size: 0.78rem }
 .reading { color: var(--primary-text); font-variant-numeric: tabular-nums; text-align: end }
 .idle strong, .idle .reading { color: var(--muted-foreground) }

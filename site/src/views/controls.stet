@@ -1,6 +1,7 @@
 // The panel in which a shape is chosen and given its settings.
 import icons { Icon }
 import ./canvases { Badge }
+import ./range { Range }
 import ../rules/runners { Color, Setting }
 import ../rules/wording { explanation, name_of, reading }
 import ../state/editor { editor }
@@ -58,15 +59,14 @@ view Slider(work: editor, setting: Setting) {
   <div class="slider" class.idle={@is_idle}>
     <strong>{setting.label}</strong>
     <span class="reading">{reading(work.runner, setting)}</span>
-    <input
-      type="range"
+    <Range
       aria-label={setting.label}
       aria-valuetext={reading(work.runner, setting)}
       min={setting.least}
       max={setting.most}
       disabled={@is_idle}
-      value={work.runner.get(setting)}
-      on.input={work.adjust(setting, value)}
+      notch={work.runner.get(setting)}
+      on.slide={work.adjust(setting, value)}
       on.change={work.settle()}
     />
     <small>{explanation(work.runner, setting)}</small>

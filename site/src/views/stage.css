@@ -30,7 +30,7 @@ figcaption strong { color: var(--foreground) }
 }
 
 /* The slider overhangs by half its thumb, so that the thumb's point is under its column. */
-.ruler input {
+.ruler :global(input) {
   appearance: none;
   display: block;
   width: calc(100% + 16px);
@@ -44,10 +44,10 @@ figcaption strong { color: var(--foreground) }
   cursor: ew-resize;
 }
 
-.ruler input::-webkit-slider-runnable-track { height: 18px; background: none }
-.ruler input::-moz-range-track { background: none }
+.ruler :global(input)::-webkit-slider-runnable-track { height: 18px; background: none }
+.ruler :global(input)::-moz-range-track { background: none }
 
-.ruler input::-webkit-slider-thumb {
+.ruler :global(input)::-webkit-slider-thumb {
   appearance: none;
   width: 16px;
   height: 18px;
@@ -58,7 +58,7 @@ figcaption strong { color: var(--foreground) }
   clip-path: polygon(50% 0, 100% 45%, 100% 100%, 0 100%, 0 45%);
 }
 
-.ruler input::-moz-range-thumb { width: 16px; height: 16px; border: 0; background: var(--primary) }
+.ruler :global(input)::-moz-range-thumb { width: 16px; height: 16px; border: 0; background: var(--primary) }
 
 /* They're stacked on an upright phone, and on any screen that's too narrow for both. */
 @media (max-width: 44rem) and (orientation: portrait), (width < 568px) {

@@ -1,5 +1,6 @@
 // The photograph and the track, side by side and at the same scale, so that their rows line up.
 import ./canvases { Track }
+import ./range { Range }
 import ../rules/camera { columns, first_tick, last_tick }
 import ../rules/runners { Runner }
 
@@ -40,13 +41,12 @@ pub view Stage(
 
 view Ruler(tick: Int, on.seek: Int) {
   <div class="ruler">
-    <input
-      type="range"
+    <Range
       aria-label="Tick"
       min={first_tick}
       max={last_tick}
-      value={max(tick, first_tick)}
-      on.input={on.seek(value)}
+      notch={max(tick, first_tick)}
+      on.slide={on.seek(value)}
     />
     for mark in first_tick + ticks_between_marks..last_tick by ticks_between_marks {
       <span aria-hidden="true" style.left="{percent_across(mark)}%">"{mark}"</span>

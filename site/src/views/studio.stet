@@ -5,6 +5,7 @@ import storage
 import widgets/dialog
 import ./controls { ColorMenu, Controls }
 import ./frame { Frame }
+import ./range { Range }
 import ./renaming { RenameDialog }
 import ./workbench { Workbench }
 import ../rules/codes { encode, most_runners }
@@ -97,12 +98,11 @@ view Outfit(work: editor) {
   <ColorMenu work={work}/>
   <label class="size">
     "Size"
-    <input
-      type="range"
+    <Range
       min={smallest_radius}
       max={largest_radius}
-      value={work.runner.radius}
-      on.input={work.replace_runner(Runner { ..work.runner, radius: value })}
+      notch={work.runner.radius}
+      on.slide={work.replace_runner(Runner { ..work.runner, radius: value })}
       on.change={work.settle()}
     />
   </label>

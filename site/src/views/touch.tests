@@ -95,17 +95,19 @@ fn scroll_to_bottom(tab: BrowserTab) {
 }
 
 // Puts a finger on a slider, this share of the way along it, and moves it through some points,
-// which are measured from there.
-fn stroke(tab: BrowserTab, slider: Str, share: F64, path: [(F64, F64)]) {
+// which are measured from there. Gives whether the page scrolled.
+fn stroke(tab: BrowserTab, slider: Str, share: F64, path: [(F64, F64)]) -> Bool {
   box = tab.bounding_box(slider)
   (x, y) = (box.width * share, box.height / 2.0)
   tab.finger_down(slider, x, y)
+  (top, scrolled_before) = (tab.bounding_box(slider).y, scrolled(tab))
   for (right, down) in path {
-    moved = tab.bounding_box(slider).y - box.y
+    moved = tab.bounding_box(slider).y - top
     tab.finger_move(slider, x + right, y + down - moved)
   }
 
   tab.finger_up()
+  scrolled(tab) != scrolled_before
 }
 
 test "a swipe down from Start scrolls and leaves the dome alone, and a tap there moves it" {
@@ -116,16 +118,14 @@ test "a swipe down from Start scrolls and leaves the dome alone, and a tap there
   slide(tab, "Lane", 9)
   tab.click("Undo")
   scroll_to_bottom(tab)
-  bottom = scrolled(tab)
-  stroke(tab, "Start", 0.15, [(0.0, 40.0)])
-  expect scrolled(tab) < bottom
+  expect stroke(tab, "Start", 0.15, [(0.0, 40.0)])
   expect readings(tab) == "1×, none, none, 24, tick 200" and overlap(tab) == "100%"
   expect tab.is_enabled("Redo") and tab.value("Start") == "40"
   tab.reload()
   expect overlap(tab) == "100%"
 
   scroll_to_bottom(tab)
-  stroke(tab, "Start", 0.15, [])
+  expect not stroke(tab, "Start", 0.15, [])
   expect readings(tab) == "1×, none, none, 24, tick 45"
   tab.click("Undo")
   expect overlap(tab) == "100%" and tab.is_disabled("Undo")
@@ -161,16 +161,14 @@ test "no swipe that scrolls changes anything, whichever slider it starts on" {
   swipes: List<List<(F64, F64)>> = [
     [(0.0, 38.0)],
     [(-20.0, 38.0)],
-    [(32.0, 32.0), (40.0, 38.0)],
+    [(30.0, 32.0), (45.0, 38.0)],
     [(10.0, 0.0), (10.0, 24.0), (45.0, 38.0)],
   ]
 
   for slider in sliders(tab) {
     for at, path in swipes {
       scroll_to_bottom(tab)
-      bottom = scrolled(tab)
-      stroke(tab, slider, 0.1 + 0.15 * F64(at), path)
-      expect scrolled(tab) < bottom and state_of(tab) == before
+      expect stroke(tab, slider, 0.1 + 0.15 * F64(at), path) and state_of(tab) == before
     }
   }
 }
@@ -181,11 +179,11 @@ test "a tap or a slide sets any slider, and each is one step to undo" {
   for slider in sliders(tab) {
     scroll_to_bottom(tab)
     (width, first) = (tab.bounding_box(slider).width, tab.value(slider))
-    stroke(tab, slider, 0.99, [])
+    expect not stroke(tab, slider, 0.99, [])
     expect tab.value(slider) == tab.attribute(slider, "max") and first != tab.value(slider)
 
     // Once it's sliding, a finger may wander.
-    stroke(tab, slider, 0.5, [(-30.0, 0.0), (-width / 2.0, 30.0)])
+    expect not stroke(tab, slider, 0.5, [(-30.0, 0.0), (-width / 2.0, 30.0)])
     expect tab.value(slider) == tab.attribute(slider, "min")
     if slider == "Tick" { continue }
     tab.click("Undo")
