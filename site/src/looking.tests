@@ -141,6 +141,9 @@ pub fn first_misprint(tab: BrowserTab, name: Str, expected: Colors) -> (Int, Int
 
 pub const egg: List<Runner> = [Runner(:disc, 40, :red, speed: -3)]
 
+// One character, of one byte and two more for each accent.
+pub fn accented(accents: Int) -> Text { "a{"\u{301}".repeat(accents)}" }
+
 // The names on the cards under "My pictures".
 pub fn picture_names(tab: BrowserTab) -> List<Text> { tab.texts(css(".pictures .name")) }
 
