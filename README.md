@@ -30,7 +30,7 @@ Work is kept in the browser at each change, and a raced photograph can be saved 
 It's on the front page, under the gallery.
 
 - **My pictures** has everything that you've made in the studio, newest made first. Each has its own address, and can be renamed, duplicated or deleted. **Make your own** opens the newest. If there's none it opens a lotus, which joins the album once it's changed or named. Two tabs that each change that lotus make two pictures. The studio's work from before the album is the oldest picture.
-- **A name** has up to 40 characters, counted as a reader sees them, so a flag or a family emoji is one. Spaces at its ends are dropped, a longer one is refused, and an empty one reads "Untitled". A link carries its picture's name, and a challenge with none is "A challenge".
+- **A name** has up to 40 characters, counted as a reader sees them, so a flag or a family emoji is one, and up to 2,000 bytes in UTF-8. Spaces at its ends are dropped, a longer one is refused, and an empty one reads "Untitled". A link carries its picture's name, and a challenge with none is "A challenge". A link with a longer name is damaged. One that an earlier version saved reads as none, and its picture or challenge keeps its place, work and record.
 - **Challenges** has each sound link that you've opened, newest added first, with a record like the gallery's. Links with the same lineup are one challenge. A named link renames it, and an unnamed one opens under the name that it has. A challenge shares nothing with a gallery picture that has its lineup.
 - **Deleting** asks first, and erases the work and the record for good. A tab that has it open says so and shows the front page, and so does a deleted picture's address.
 - Making, changing or deleting one picture or challenge never changes another, or the gallery, whichever tab does it. With full storage the page warns, and loses nothing that's already kept.
@@ -49,6 +49,7 @@ A **lineup** is a picture's shapes, with their colors and settings. All but the 
 - **Painting a shape changes only its color.** Its kind, size and settings stay, and so does every other shape. Each point of the photograph shows the same shape as before (`colors.stet`).
 - **A link or saved work gives back the lineup that it was made from,** for any one to twelve shapes (`codes.stet`). That it means the same in a later version is only tested.
 - **A link gives back exactly the name that was sent.** Its ticket, which is what follows `#challenge/`, has only ASCII letters, digits and hyphens (`links.stet`). Trimming and counting a name are only tested.
+- **No name that's made a title has more than 2,000 bytes,** whether it was typed, sent or saved (`names.stet`). That shorter names are accepted, and what becomes of a longer one, are only tested.
 - **A link is refused if its ticket is cut short, or has one character mistyped as another letter or digit,** even in the name (`links.stet`). This isn't true of the first version's links, which have no checksum and still open.
 - **Finishing a race never loses a record or lowers its score,** in the gallery or on a challenge, and leaves the gallery's other records alone. A race that equals or beats the record becomes the record, in every setting and color, and a worse one changes only its colors (`bests.stet`). A record that can't be read counts as none.
 - **After a worse race, a shape with no twin has its raced color, and twins keep theirs unless it won a medal.** If it did, a twin takes the color of the one that was raced in its very lane and start, so long as no other twin is there in the card or the race (`bests.stet`). The pairing of twins is one to one, and nearest first (`twins.stet`). That the other twins get their colors from that pairing, and how it counts nearness and breaks ties, are only tested.
@@ -68,7 +69,7 @@ A **lineup** is a picture's shapes, with their colors and settings. All but the 
 - **The album.** Its order, names, duplicates and deletions, Back to my best, full storage, and that work from before the album still opens.
 - **Touch,** which is emulated. Swipes in four directions from each slider change nothing that's shown or saved, and taps and slides still set it. The photograph is measured on seventy sideways screens.
 - **Several tabs.** If another tab saves over a record in the instant that it's won, the tab that won it saves it again, and so it does for a gallery card's new colors. A tab doesn't bring back what another has deleted, even if it hasn't heard.
-- **Speed.** test/full_album.mjs opens the built front page with 100 pictures and 100 challenges, each of twelve large, slow shapes, and fails if that takes two seconds. It took 0.8 s when it was written.
+- **Speed.** test/full_album.mjs opens the built front page with 100 pictures and 100 challenges, each of twelve large, slow shapes, and fails if that takes two seconds. It took 0.8 s when it was written. test/long_names.mjs times names with 100,000 and 500,000 accents, in a link, pasted, and already in the album.
 - That no gallery picture is dealt with a medal already won, that the horse's shapes are dealt apart, dragging and Undo, that the tools don't move when they're used, that Undo and Redo stay side by side, that the Color menu fits a phone, that the verdict fits the track, and that a phone's layout stays still in a race.
 
 Four conditions are `tested claim`s, which tests and development builds check after every event, and a release doesn't. A puzzle's lineup always has its target's shapes, the studio's has from one to twelve, a race on show is always of the lineup that's being worked on, and that lineup is always the one that was last given to the storage.
@@ -81,6 +82,8 @@ Four conditions are `tested claim`s, which tests and development builds check af
 - The canvas has one exact column for each tick, and the browser smooths them as it scales it to fit.
 - The first version's links go on opening, and being added to the album. They have no checksum, so one that's cut between two shapes, or mistyped into another valid code, opens a different picture and adds a card for it. Several mistakes in a newer link can cancel out.
 - A worse race can't settle which twin is which. The pairing looks only at Lane and Start, and takes the nearest pair first even if that leaves the rest far apart, so a color can land on another part than you meant. Race the record again, or beat it, to hang exactly what you see.
+- Chromium itself is slow to open a very long address, whatever page is there. A link of 400 KB is refused in about half a second, but one of 2 MB takes over three, nearly all of it the browser's.
+- The Name field holds about 4,000 characters, so a name is refused if it comes with thousands of spaces round it.
 - A record that another tab saves over is lost if its own tab closes in that same instant.
 - While the Color menu has the focus, a letter chooses a color, as in any menu. So R paints the shape red, and doesn't run the race.
 - A tab that's still running a version from before painting takes painted work and records for damaged ones, and may save over them. Reload it first.

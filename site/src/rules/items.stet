@@ -10,7 +10,18 @@ pub type Item = picture(id: Text) | challenge(code: Text)
 
 // An item is in the album for as long as it has a label. `added_at` is in milliseconds.
 pub data Label { name: Name = "", added_at: Int = 0 }
-pub Label is Json { is_saved = true }
+
+// Names once had no limit in bytes, so one that was saved may no longer be a Name.
+data SavedLabel { name: Text = "", added_at: Int = 0 }
+SavedLabel is Json { is_saved = true }
+
+pub fn Label.saved(self) -> Text { json.encode(SavedLabel { name: @name, added_at: @added_at }) }
+
+// A damaged label costs an item only its name and its place, and a name that's too long only that.
+pub fn read_label(text: Str) -> Label {
+  saved = json.try_decode<SavedLabel>(text) else return Label {}
+  Label { name: Name.of(saved.name) else "", added_at: saved.added_at }
+}
 
 pub const picture_prefix = "picture/"
 

@@ -46,7 +46,7 @@ fn unseal(sealed: Str) -> Str? {
 spec fn weight(body: [u8], at: Int) -> Int { (at + 1) * body[at] }
 
 // Later places weigh more, so it also notices two characters that are swapped. It's wide enough
-// for any text, since a character can have any number of bytes.
+// for any text, since a link can be of any length.
 fn checksum(body: [u8]) -> i128 {
   claim result == range_list(0, body.size).sum(at => weight(body, at))
   claim 0 <= result <= 255 * body.size * body.size

@@ -47,3 +47,9 @@ test "a ticket is refused if the studio couldn't have given its name" {
   written = each("ff", "456", "2045", "78".repeat(41))
   expect read_ticket("n{seal("0E2o404cc-{written}")}") is none
 }
+
+test "the longest ticket opens, with twelve shapes and a name of 2,000 bytes" {
+  name = Name.of("aa{"\u{301}".repeat(999)}") else panic("it has 2,000 bytes")
+  sent = Challenge { lineup: List.filled(12, egg[0]), name }
+  expect read_ticket(ticket_for(sent)) == sent
+}

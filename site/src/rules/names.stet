@@ -7,7 +7,10 @@ pub const longest_name = 40
 pub const most_name_bytes = 2000
 
 // A character is what a reader sees as one, such as a flag or a letter with its accents.
-pub type Name = Text where unicode.trim(it) == it and unicode.grapheme_count(it) <= longest_name
+pub type Name = Text
+  where it.size <= most_name_bytes
+    and unicode.trim(it) == it
+    and unicode.grapheme_count(it) <= longest_name
 
 // This is none if what's typed is too long.
 pub fn name_from(typed: Str) -> Name? { Name.of(unicode.trim(typed)) }

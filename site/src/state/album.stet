@@ -5,7 +5,9 @@ import page
 import storage
 import widgets/toasts
 import ../rules/codes { decode, encode }
-import ../rules/items { Item, Label, first_picture, item_labeled, record_key, time_to_add }
+import ../rules/items {
+  Item, Label, first_picture, item_labeled, read_label, record_key, time_to_add,
+}
 import ../rules/names { Name }
 import ../rules/puzzles { restore }
 import ../rules/runners { Runner }
@@ -45,11 +47,8 @@ fn newest_first() -> List<(Item, Label)> {
   labeled.sorted_by(((_, label)) => label.added_at).reversed()
 }
 
-// A damaged label costs an item only its name and its place.
 fn label_of(item: Item) -> Label? {
-  if Storage.get(:local, item.label_key()) is some(text) {
-    return json.try_decode<Label>(text) else Label {}
-  }
+  if Storage.get(:local, item.label_key()) is some(text) { return read_label(text) }
 
   if item == first_picture and decode(code_at(item.work_key())) is not none {
     Label {}
@@ -79,16 +78,14 @@ pub fn duplicate(id: Str) {
 
 pub fn rename(item: Item, name: Name) {
   label = label_of(item) else return
-  if label.name != name {
-    _ = save(item.label_key(), json.encode(Label { ..label, name }))
-  }
+  if label.name != name { _ = save(item.label_key(), Label { ..label, name }.saved()) }
 }
 
 pub fn delete(item: Item) { erase(item) }
 
 fn add(item: Item, name: Name) -> Bool {
   added_at = time_to_add(Clock.now().ms(), newest_first().map(((_, label)) => label))
-  save(item.label_key(), json.encode(Label { name, added_at }))
+  save(item.label_key(), Label { name, added_at }.saved())
 }
 
 fn erase(item: Item) {
