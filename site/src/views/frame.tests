@@ -1,5 +1,5 @@
 import test_tabs { css, open_tab, role }
-import ../looking { readings, slide }
+import ../looking { readings, shapes, slide }
 
 with test_tabs
 
@@ -29,4 +29,20 @@ test "a race that's started in the middle of a drag lets go of the shape" {
   tab.click("Back to the preview")
   tab.point_at(css(".surface"), 300.0, 200.0)
   expect readings(tab) == "1×, none, none, 13, tick 65"
+}
+
+test "R runs the race after a color is chosen, and the shape keeps that color" {
+  tab = open_tab("/#saucer")
+  tab.type("Color", "green")
+  tab.press_in("Color", "r")
+  expect shapes(tab) == "green dome, purple disc" and tab.is_visible("Pause")
+}
+
+test "N and R work in the studio's Shape menu, and change no shape" {
+  tab = open_tab("/#studio")
+  tab.type("Shape", "dome")
+  tab.press_in("Shape", "n")
+  expect tab.attribute("Shape 2: pink square", "aria-pressed") == "true"
+  tab.press_in("Shape", "r")
+  expect shapes(tab) == "green dome, pink square, yellow triangle" and tab.is_visible("Pause")
 }
