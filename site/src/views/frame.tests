@@ -1,5 +1,7 @@
-import test_tabs { css, open_tab, role }
-import ../looking { readings, shapes, slide }
+import test_tabs { BrowserTab, css, open_tab, role }
+import ../looking { everything, readings, shapes, slide }
+import ../rules/codes { encode }
+import ../rules/pictures { solution }
 
 with test_tabs
 
@@ -45,4 +47,50 @@ test "N and R work in the studio's Shape menu, and change no shape" {
   expect tab.attribute("Shape 2: pink square", "aria-pressed") == "true"
   tab.press_in("Shape", "r")
   expect shapes(tab) == "green dome, pink square, yellow triangle" and tab.is_visible("Pause")
+}
+
+fn is_selected(tab: BrowserTab, number: Int) -> Bool {
+  tab.attribute(css(".shapes button:nth-child({number})"), "aria-pressed") == "true"
+}
+
+test "the letters do what the help says and change no work, whichever control has the focus" {
+  set_time_limit(120s)
+  tab = open_tab(each("/#toadstool", "/#challenge/{encode(solution(:toadstool))}", "/#studio"))
+  slide(tab, "Lane", 9)
+  before = everything(tab)
+  labels: List<Text> = [
+    "Gallery", "Help", "Hint", "Add", "Undo", "Tick", "Lane", "Size", "Shape", "Color",
+  ]
+  controls = labels.filter(label => tab.count(label) == 1)
+  expect controls.count(label => label is "Shape" | "Color") == tab.count(css("select"))
+  for control in controls {
+    tab.press_in(control, "n")
+    expect is_selected(tab, 2)
+    tab.press_in(control, "p")
+    expect is_selected(tab, 1)
+    tab.press_in(control, "?")
+    tab.click("Close")
+    tab.press_in(control, "r")
+    expect tab.is_visible("Pause")
+    tab.click("Back to the preview")
+    expect everything(tab) == before
+  }
+}
+
+test "a letter that's held down in a menu changes no work" {
+  tab = open_tab("/#studio")
+  key = each("r", "p")
+  tab.focus(each("Color", "Shape"))
+  tab.key_down(key)
+  for _ in 0..3 { tab.key_repeat(key) }
+  expect tab.stored_keys(:local) == []
+}
+
+test "the menus still work from the keyboard" {
+  tab = open_tab("/#studio")
+  tab.press_in("Color", "o")
+  tab.press("down")
+  tab.press_in("Shape", "home")
+  tab.press("down")
+  expect shapes(tab) == "yellow ring, pink square, yellow triangle"
 }
