@@ -23,7 +23,7 @@ It's written in Stet. Stet's pages are experimental, and this one has only been 
 
 On a phone, a finger on the photograph drags shapes, and a swipe anywhere else scrolls and changes nothing, even from a slider. A slider is set by a tap, or once the finger has slid 16 pixels along it or lifts. Held sideways, from 568 by 320 up, the photograph is beside the track, fits the screen, and covers half of it at most.
 
-Work is kept in the browser at each change, and a raced photograph can be saved as a PNG. Press ? for the keys.
+Work is kept in the browser at each change, and a raced photograph can be saved as a PNG. Press ? for the keys. They work while the Color or Shape menu has the focus and its list is closed. The arrows and the other letters choose from the menu, and so do R and P once its list is open.
 
 ## The album
 
@@ -70,7 +70,7 @@ A **lineup** is a picture's shapes, with their colors and settings. All but the 
 - **Touch,** which is emulated. Swipes in four directions from each slider change nothing that's shown or saved, and taps and slides still set it. The photograph is measured on seventy sideways screens.
 - **Several tabs.** If another tab saves over a record in the instant that it's won, the tab that won it saves it again, and so it does for a gallery card's new colors. A tab doesn't bring back what another has deleted, even if it hasn't heard.
 - **Speed.** test/full_album.mjs opens the built front page with 100 pictures and 100 challenges, each of twelve large, slow shapes, and fails if that takes two seconds. It took 0.8 s when it was written. test/long_names.mjs times names with 100,000 and 500,000 accents, in a link, pasted, and already in the album.
-- That no gallery picture is dealt with a medal already won, that the horse's shapes are dealt apart, dragging and Undo, that the tools don't move when they're used, that Undo and Redo stay side by side, that the Color menu fits a phone, that the verdict fits the track, and that a phone's layout stays still in a race.
+- That no gallery picture is dealt with a medal already won, that the horse's shapes are dealt apart, dragging and Undo, the keys, that the tools don't move when they're used, that Undo and Redo stay side by side, that the Color menu fits a phone, that the verdict fits the track, and that a phone's layout stays still in a race.
 
 Four conditions are `tested claim`s, which tests and development builds check after every event, and a release doesn't. A puzzle's lineup always has its target's shapes, the studio's has from one to twelve, a race on show is always of the lineup that's being worked on, and that lineup is always the one that was last given to the storage.
 
@@ -85,7 +85,6 @@ Four conditions are `tested claim`s, which tests and development builds check af
 - Chromium itself is slow to open a very long address, whatever page is there. A link of 400 KB is refused in about half a second, but one of 2 MB takes over three, nearly all of it the browser's.
 - The Name field holds about 4,000 characters, so a name is refused if it comes with thousands of spaces round it.
 - A record that another tab saves over is lost if its own tab closes in that same instant.
-- While the Color menu has the focus, a letter chooses a color, as in any menu. So R paints the shape red, and doesn't run the race.
 - A tab that's still running a version from before painting takes painted work and records for damaged ones, and may save over them. Reload it first.
 - If the browser's storage is full, the page says that it couldn't save, and the unsaved work is lost on leaving its screen.
 - Going Back to a deleted challenge's link, or restoring a closed tab that had it, opens that link, and so adds the challenge again as dealt.

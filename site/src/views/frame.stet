@@ -30,6 +30,17 @@ pub view Frame(
   var listener = shortcuts.Listener()
   var shows_help = false
 
+  // A menu counts as a text field, and would take a shortcut's letter as a choice. The real text
+  // fields are all in dialogs, whose keys don't come here.
+  fn press(key: KeyEvent) {
+    // Help shows capitals, so Shift mustn't turn one into a choice either.
+    if commands.any(command => shortcuts.keys_of(key) == "shift+{command.keys}") {
+      key.prevent_default()
+    }
+
+    run(@listener.press(KeyEvent { ..key, in_text_field: false }, commands) else return)
+  }
+
   fn run(shortcut: Shortcut) {
     work.settle()
     match shortcut {
@@ -43,7 +54,7 @@ pub view Frame(
   }
 
   <title>"{title} · Photo Finish Portraits"</title>
-  <main on.keydown={if @listener.press(event, commands) is some(shortcut) { run(shortcut) }}>
+  <main on.keydown={press(event)}>
     <header class="top-bar">
       <a class="button ghost" href="#"><Icon name={icons.arrow_left}/>"Gallery"</a>
       <hgroup><h1 class="name" dir="auto">{title}</h1><p>{tip}</p></hgroup>

@@ -77,10 +77,11 @@ test "the letters do what the help says and change no work, whichever control ha
   }
 }
 
-test "a letter that's held down in a menu changes no work" {
+test "a letter that's held down in a menu, or typed with Shift, changes no work" {
   tab = open_tab("/#studio")
   key = each("r", "p")
   tab.focus(each("Color", "Shape"))
+  tab.press("shift+{key}")
   tab.key_down(key)
   for _ in 0..3 { tab.key_repeat(key) }
   expect tab.stored_keys(:local) == []
