@@ -21,7 +21,7 @@ It's written in Stet. Stet's pages are experimental, and this one has only been 
 - **Back to my best** restores the record's settings and colors, as one step to undo.
 - **Make your own** opens the studio, where you can race up to twelve shapes and send the picture to a friend as a challenge.
 
-On a phone, a finger on the photograph drags shapes, and a swipe anywhere else scrolls and changes nothing, even from a slider. A slider is set by a tap, or once the finger has slid 16 pixels along it or lifts. Held sideways, from 568 by 320 up, the photograph is beside the track, fits the screen, and covers half of it at most.
+On a phone, a finger on the photograph drags shapes, and a swipe anywhere else scrolls and changes nothing, even from a slider. A slider is set when a finger has slid 16 pixels along it, or else when it lifts from it. Held sideways, from 568 by 320 up, the photograph is beside the track, fits the screen, and covers half of it at most.
 
 Work is kept in the browser at each change, and a raced photograph can be saved as a PNG. Press ? for the keys. They work while the Color or Shape menu has the focus and its list is closed. The arrows and the other letters choose from the menu, and so do R and P once its list is open.
 

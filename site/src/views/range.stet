@@ -21,6 +21,12 @@ pub view Range(notch: Int, on.slide: Int, ...input) {
     if event.id == start.id and across > max(down, deciding_distance) { let_through() }
   }
 
+  // A swipe up or down isn't a tap, even if the browser didn't scroll for it.
+  fn lift(event: PointerEvent) {
+    start = @landing else return
+    if (event.client_y - start.client_y).abs() <= deciding_distance { let_through() }
+  }
+
   fn let_through() {
     @is_holding_back = false
     if @held_back.take() is some(wanted) { on.slide(wanted) }
@@ -40,7 +46,7 @@ pub view Range(notch: Int, on.slide: Int, ...input) {
     on.touchstart={@is_holding_back = true}
     on.pointerdown={@landing = event}
     on.pointermove={follow(event)}
-    on.pointerup={let_through()}
+    on.pointerup={lift(event)}
     on.pointercancel={@held_back = none}
     on.touchend={end_touch()}
     on.touchcancel={end_touch()}

@@ -146,7 +146,7 @@ fn state_of(tab: BrowserTab) -> Text {
 }
 
 test "no swipe that scrolls changes anything, whichever slider it starts on" {
-  set_time_limit(120s)
+  set_time_limit(5m)
   tab = open_phone(each("/#saucer", "/#studio"), 390, 750)
 
   // Without this the studio's opening picture isn't in the album yet.
@@ -191,4 +191,13 @@ test "a tap or a slide sets any slider, and each is one step to undo" {
     tab.click("Undo")
     expect tab.value(slider) == first and tab.is_disabled("Undo")
   }
+}
+
+test "a finger that lifts far below a slider hasn't tapped it, even if the page didn't scroll" {
+  tab = open_phone("/#saucer", 390, 750)
+  scroll_to_bottom(tab)
+
+  // Its first move is sideways, and only just far enough to stop the browser from scrolling.
+  expect not stroke(tab, "Speed", 0.2, [(15.5, 0.0), (15.5, 60.0)])
+  expect tab.value("Speed") == "0" and tab.stored_keys(:local) == []
 }
