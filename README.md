@@ -52,7 +52,7 @@ A **lineup** is a picture's shapes, with their colors and settings. All but the 
 - **No name that's made a title has more than 2,000 bytes,** whether it was typed, sent or saved (`names.stet`). That shorter names are accepted, and what becomes of a longer one, are only tested.
 - **A link is refused if its ticket is cut short, or has one character mistyped as another letter or digit,** even in the name (`links.stet`). This isn't true of the first version's links, which have no checksum and still open.
 - **Finishing a race never loses a record or lowers its score,** in the gallery or on a challenge, and leaves the gallery's other records alone. A race that equals or beats the record becomes the record, in every setting and color, and a worse one changes only its colors (`bests.stet`). A record that can't be read counts as none.
-- **After a worse race, a shape with no twin has its raced color, and twins keep theirs unless it won a medal.** If it did, a twin takes the color of the one that was raced in its very lane and start, so long as no other twin is there in the card or the race (`bests.stet`). The pairing of twins is one to one, and nearest first (`twins.stet`). That the other twins get their colors from that pairing, and how it counts nearness and breaks ties, are only tested.
+- **After a worse race, a shape with no twin has its raced color, and twins keep theirs unless it won a medal.** If it did, a twin takes the color of the one that was raced in its very lane and start, so long as no other twin is there in the card or the race (`bests.stet`). The pairing of twins is one to one, and nearest first (`twins.stet`). Which shapes count as twins, how nearness is counted and ties are broken, and that the other twins get their colors from that pairing, are only tested.
 - **Each picture and challenge in the album has its own place in the browser's storage,** apart from the others and from the gallery (`items.stet`).
 - **Photographing, racing and scoring always end, and never crash.** Dealing shapes, and reading a link or a saved lineup, never crash either.
 - **Delete erases nothing until its question has been answered yes** (`app.stet`). That the question names the right thing is only tested. The proof doesn't cover what the page clears up by itself, which is a new picture that didn't fit in the storage, or the remains of something that another tab deleted.

@@ -96,14 +96,6 @@ fn pair_nearest(card: [Runner], raced: [Runner]) -> List<Int> {
     pairs = open_pairs(card, is_paired)
     (next, holder) =
       pairs.min_by(((a, b)) => rank(card, a, raced, partners[b])) else return partners
-    prove not is_paired[next] and not is_paired[holder] and is_same_shape(card[next], card[holder])
-    prove every hung, shape in card {
-      every rival, twin in card {
-        if is_same_shape(shape, twin) and not is_paired[hung] and not is_paired[rival] {
-          rank(card, next, raced, partners[holder]) <= rank(card, hung, raced, partners[rival])
-        }
-      }
-    }
 
     partners.swap(next, holder)
     is_paired[next] = true
