@@ -89,6 +89,11 @@ Four conditions are `tested claim`s, which tests and development builds check af
 - If the browser's storage is full, the page says that it couldn't save, and the unsaved work is lost on leaving its screen.
 - Going Back to a deleted challenge's link, or restoring a closed tab that had it, opens that link, and so adds the challenge again as dealt.
 - Work on a challenge with a gallery picture's very lineup used to be that picture's work too. It stays with the gallery.
+- A double click on a card can move a slider on the screen that it opens.
+- If the browser's graphics restart, the target and the shapes' buttons are blank until they're next drawn.
+- A gallery medal that's won with full storage hangs on its card, but making room doesn't save it. Another gallery race in that tab does.
+- A dark high-contrast mode hides the tick's marker and ruler.
+- The release has to be served from the top of its site.
 
 ## What the brief left open
 
