@@ -1,5 +1,5 @@
 import test_tabs { becomes_true, css, open_blank_tab, open_tab, wait }
-import ./looking { layer_at, photo_at, track_at }
+import ./helpers/pixels { layer_at, photo_at, track_at }
 
 with test_tabs
 

@@ -1,5 +1,7 @@
 import test_tabs { BrowserTab, wait }
-import ../looking { colors_of, first_misprint, jumble, open_studio, slide }
+import ../helpers/pixels { colors_of, first_misprint }
+import ../helpers/playing { open_studio, slide }
+import ../helpers/samples { jumble }
 import ../rules/camera { preview }
 
 with test_tabs

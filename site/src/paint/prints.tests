@@ -1,6 +1,8 @@
 import test_tabs { becomes_true }
 import ./png { Bitmap }
-import ../looking { Colors, colors_of, jumble, opaque, open_studio, run_race, slide }
+import ../helpers/pixels { Colors, colors_of, opaque }
+import ../helpers/playing { open_studio, slide, watch_whole_race }
+import ../helpers/samples { jumble }
 import ../rules/camera { preview }
 
 with test_tabs
@@ -22,7 +24,7 @@ test "every pixel of a saved photograph is the latest race's, three times as lar
   for earlier, lane in [36, 1] {
     slide(tab, "Lane", lane)
     lineup[0].set(:lane, lane)
-    run_race(tab)
+    watch_whole_race(tab)
     tab.click("Save the photo")
     expect becomes_true(5s, () => tab.downloads().size == earlier + 1)
 

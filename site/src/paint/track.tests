@@ -1,5 +1,6 @@
 import test_tabs { open_tab }
-import ../looking { open_studio, photo_at, track_at }
+import ../helpers/pixels { photo_at, track_at }
+import ../helpers/playing { open_studio }
 import ../rules/camera { expose, nobody }
 import ../rules/shapes { Shape }
 

@@ -1,3 +1,5 @@
+import ../helpers/samples { egg }
+
 const teapot_parts: List<Runner> = [
   Runner(:ring, 40, :orange, lane: 26, start: 56),
   Runner(:bar, 52, :teal, lane: 29, start: 22, speed: -2, spin: -2, tilt: 4),
@@ -14,8 +16,6 @@ test "a ticket that's lost its capitals or its checksum's digits, or has two swa
     each("12827-1e3q567cc5q6t225ag", "-1E3q567cc5Q6t225ag", "12827-1E3q657cc5Q6t225ag", "-", "")
   ) is none
 }
-
-const egg: List<Runner> = [Runner(:disc, 40, :red, speed: -3)]
 
 test "a named ticket that has been shared keeps its meaning" {
   sent = Challenge { lineup: egg, name: "Egg" }

@@ -1,6 +1,9 @@
 import json
 import test_tabs { BrowserTab, css, open_blank_tab, open_tab, wait }
-import ../looking { make_saucer, overlap, paint, race, readings, run_race, set_like, slide }
+import ../helpers/pixels { Sheet }
+import ../helpers/playing {
+  make_saucer, overlap, paint, readings, set_like, skip_through_race, slide, watch_whole_race,
+}
 import ../rules/codes { encode }
 
 with test_tabs
@@ -14,7 +17,7 @@ test "a medal takes a race, and only a better race replaces it" {
   tab.click("Shape 2: purple disc")
   for speed in [-6, -7, -5] {
     slide(tab, "Speed", speed)
-    run_race(tab)
+    watch_whole_race(tab)
   }
 
   tab.visit("/")
@@ -71,14 +74,12 @@ test "the gallery hangs the player's own photograph, and not the target" {
   tab = open_tab("/#saucer")
   make_saucer(tab)
   slide(tab, "Speed", -6)
-  run_race(tab)
+  watch_whole_race(tab)
   tab.click("Gallery")
 
   // At 0.35 rows a tick the disc ends at column 303, where the target's goes on to 320.
-  card = css(".gallery .film")
-  scale = tab.bounding_box(card).width / 400.0
-  expect [298.0, 310.0].map(column => tab.color_at(card, column * scale, 140.0 * scale).a)
-    == [255, 0]
+  card = Sheet(tab, ".gallery .film")
+  expect [298, 310].map(column => card.at(column, 140).a) == [255, 0]
 }
 
 test "what the first version saved is still read" {
@@ -114,7 +115,7 @@ test "records that a tab hasn't heard of outlast its worse race" {
   slide(tab, "Speed", -6)
   best = `{"codes":{"saucer":"2U6o407cc0A8s400cc","umbrella":"5S1u40aci3Y2g403gf5o1H3752d"}}`
   tab.store(:local, "best", best, is_heard: false)
-  run_race(tab)
+  watch_whole_race(tab)
   expect tab.is_visible("Silver!")
   tab.visit("/")
   expect tab.texts(css(".won")) == ["Gold, 100%", "Gold, 100%"]
@@ -124,7 +125,7 @@ test "records that a tab hasn't heard of outlast its worse race" {
 test "a medal outlasts another tab's save of the same instant" {
   tab = open_tab("/#saucer")
   make_saucer(tab)
-  run_race(tab)
+  watch_whole_race(tab)
   tab.store(:local, "best", `{"codes":{"umbrella":"5S1u40aci3Y2g403gf5o1H3752d"}}`)
   tab.visit("/")
   expect tab.texts(css(".won")) == ["Gold, 100%", "Gold, 100%"]
@@ -147,8 +148,7 @@ test "whatever another tab saves over a tab's records, each picture ends with th
 
   tab.visit("/#saucer")
   for picture in pictures {
-    tab.click("Run the race")
-    tab.type("Tick", "599")
+    skip_through_race(tab)
     if picture == :saucer { tab.click("Next: Toadstool") }
   }
 
@@ -165,7 +165,7 @@ test "whatever another tab saves over a tab's records, each picture ends with th
 
 test "records that are cleared while a tab is open don't come back" {
   tab = open_tab("/#saucer")
-  run_race(tab)
+  watch_whole_race(tab)
   expect tab.stored(:local, "best") is not none
   tab.store(:local, "best", none)
   expect tab.stored(:local, "best") is none
@@ -174,7 +174,7 @@ test "records that are cleared while a tab is open don't come back" {
 test "a challenge with a picture's own shapes leaves the gallery alone" {
   tab = open_tab("/#challenge/{encode(solution(:saucer))}")
   make_saucer(tab)
-  run_race(tab)
+  watch_whole_race(tab)
   expect tab.is_visible("A perfect likeness!") and tab.stored(:local, "best") is none
 }
 
@@ -182,9 +182,9 @@ test "a challenge with a picture's own shapes leaves the gallery alone" {
 fn open_repainted_saucer(address: Str) -> BrowserTab {
   tab = open_tab(address)
   make_saucer(tab)
-  race(tab)
+  skip_through_race(tab)
   paint(tab, 1, "red")
-  race(tab)
+  skip_through_race(tab)
   tab
 }
 
@@ -194,7 +194,7 @@ test "of two tabs that race one picture, the later gives the card its colors" {
   tab = open_repainted_saucer(address)
   other = open_tab(address)
   other.click("Reset")
-  race(other)
+  skip_through_race(other)
   wait(1s)
   expect tab.stored(:local, key)?.contains("2U6o407cc0A8s400cc") == true
 }

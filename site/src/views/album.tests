@@ -1,7 +1,7 @@
 import test_tabs { BrowserTab, css, open_blank_tab, open_tab, role }
-import ../looking {
-  delete, develop_cards, everything, inked, open_picture, picture_names, readings, rename, slide,
-}
+import ../helpers/keeping { delete, develop_cards, everything, open_picture, picture_names, rename }
+import ../helpers/pixels { inked }
+import ../helpers/playing { readings, slide }
 
 with test_tabs
 

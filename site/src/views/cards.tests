@@ -1,21 +1,22 @@
 // The colors that a picture hangs in.
 import test_tabs { BrowserTab, becomes_true, css, open_blank_tab, open_tab }
-import ../looking {
-  card_at, develop_cards, everything, make_saucer, opaque, overlap, paint, photo_at, race, readings,
-  set_like, shapes, slide,
+import ../helpers/keeping { develop_cards, everything }
+import ../helpers/pixels { card_at, opaque, photo_at }
+import ../helpers/playing {
+  make_saucer, overlap, paint, readings, set_like, shape_button, shapes, skip_through_race, slide,
+  solve_by_hints,
 }
+import ../helpers/samples { saucer_link }
 import ../paint/png
 import ../rules/runners { Color }
 
 with test_tabs
 
-const saucer_challenge = "/#challenge/12485-2U6o407cc0A8s400cc"
-
 // Goes to the front page, and reads the one saucer that hangs there.
 fn saucer_card(tab: BrowserTab, address: Str = "/#saucer") -> Text {
   tab.visit("/")
   develop_cards()
-  list = if address == saucer_challenge { "challenges" } else { "gallery" }
+  list = if address == saucer_link { "challenges" } else { "gallery" }
   (dome, disc) = (card_at(tab, list, 400, 80), card_at(tab, list, 400, 150))
   "{dome} dome, {disc} disc: {tab.texts(css(".won")).join(" and ")}"
 }
@@ -23,7 +24,7 @@ fn saucer_card(tab: BrowserTab, address: Str = "/#saucer") -> Text {
 fn open_won_saucer(address: Str) -> BrowserTab {
   tab = open_tab(address)
   make_saucer(tab)
-  race(tab)
+  skip_through_race(tab)
   tab
 }
 
@@ -32,7 +33,7 @@ test "a painted shape has its color in the race, in the saved photo and on the c
   tab = open_tab("/#saucer")
   paint(tab, 2, "green")
   set_like(tab, [Runner(:dome, 56, :teal), Runner(:disc, 36, :green, lane: 28, speed: -6)])
-  race(tab)
+  skip_through_race(tab)
   expect tab.is_visible("As raced")
   expect photo_at(tab, 400, 80) == "teal" and photo_at(tab, 400, 150) == "green"
   tab.click("Save the photo")
@@ -44,13 +45,13 @@ test "a painted shape has its color in the race, in the saved photo and on the c
 
 test "a won picture takes new colors once they're raced, and Back to my best brings them back" {
   set_time_limit(120s)
-  address = each("/#saucer", saucer_challenge)
+  address = each("/#saucer", saucer_link)
   tab = open_won_saucer(address)
   paint(tab, 1, "red")
   expect saucer_card(tab, address) == "teal dome, purple disc: Gold, 100%"
   tab.visit(address)
   expect tab.is_enabled("Back to my best")
-  race(tab)
+  skip_through_race(tab)
   expect saucer_card(tab, address) == "red dome, purple disc: Gold, 100%"
   tab.reload()
   expect saucer_card(tab, address) == "red dome, purple disc: Gold, 100%"
@@ -65,11 +66,11 @@ test "a won picture takes new colors once they're raced, and Back to my best bri
 
 test "a worse race gives the card its colors, and costs it neither its settings nor its medal" {
   set_time_limit(120s)
-  address = each("/#saucer", saucer_challenge)
+  address = each("/#saucer", saucer_link)
   tab = open_won_saucer(address)
   tab.click("Reset")
   paint(tab, 2, "pink")
-  race(tab)
+  skip_through_race(tab)
   expect tab.is_visible("No medal yet")
   tab.click("Back to my best")
   expect shapes(tab) == "teal dome, pink disc" and overlap(tab) == "100%"
@@ -83,7 +84,7 @@ test "a worse race in new colors doesn't hang an earlier race that only tied" {
 
   // The target is in lane 24, so lanes 23 and 25 score the same.
   set_like(tab, [Runner(:disc, 40, :red, lane: 25, speed: -3)])
-  race(tab)
+  skip_through_race(tab)
   tied = overlap(tab)
   expect tab.stored(:local, "best/0E2o404cc") == `"0E2p404cc"`
 
@@ -91,7 +92,7 @@ test "a worse race in new colors doesn't hang an earlier race that only tied" {
   tab.store(:local, "best/0E2o404cc", `"0E2n404cc"`)
   tab.click("Reset")
   paint(tab, 1, "blue")
-  race(tab)
+  skip_through_race(tab)
   tab.click("Back to my best")
   expect shapes(tab) == "blue disc" and overlap(tab) == tied
   expect readings(tab) == "0.6×, none, none, 23, tick 200"
@@ -108,7 +109,7 @@ test "a race that isn't finished leaves the card alone" {
 test "a card with no medal stays gray, whatever colors are raced" {
   tab = open_tab("/#saucer")
   paint(tab, 1, "red")
-  race(tab)
+  skip_through_race(tab)
   tab.click("Gallery")
   expect tab.count(css(".gallery .target")) == 12 and tab.count(css(".gallery .film")) == 0
 }
@@ -117,7 +118,7 @@ test "a painted challenge is still one challenge, whichever link opens it" {
   tab = open_tab("/#challenge/0E2o404cc")
   paint(tab, 1, "blue")
   set_like(tab, [Runner(:disc, 40, :blue, speed: -2)])
-  race(tab)
+  skip_through_race(tab)
   tab.click("Gallery")
   develop_cards()
   expect card_at(tab, "challenges", 400, 120) == "blue"
@@ -142,13 +143,9 @@ test "work and records from before shapes could be painted open as they were" {
 
 // Twins are shapes of one kind and size.
 
-fn solve_by_hints(tab: BrowserTab) {
-  while overlap(tab) != "100%" { tab.click("Hint") }
-}
-
 // Selects a shape by its number, and moves it. `tick` is when it starts.
 fn put(tab: BrowserTab, number: Int, lane: Int, tick: Int) {
-  tab.click(css(".shapes button:nth-child({number})"))
+  tab.click(shape_button(number))
   slide(tab, "Lane", lane)
   slide(tab, "Start", tick / 5)
 }
@@ -172,17 +169,17 @@ test "the horse hangs as it was raced when its leg and its tail have changed pla
   put(tab, 1, 34, 150)
   put(tab, 4, 19, 290)
   solve_by_hints(tab)
-  race(tab)
+  skip_through_race(tab)
   expect hung(tab, "gallery", leg_and_tail) == "coal and brown: Gold, 100%"
   tab.click("Reset")
   solve_by_hints(tab)
-  race(tab)
+  skip_through_race(tab)
   expect hung(tab, "gallery", leg_and_tail) == "brown and coal: Gold, 100%"
   expect tab.is_disabled("Back to my best")
 
   record = tab.stored(:local, "best")
   tab.click("Reset")
-  race(tab)
+  skip_through_race(tab)
   expect tab.is_visible("No medal yet") and tab.stored(:local, "best") == record
 }
 
@@ -191,12 +188,12 @@ test "the dinosaur's front leg is red on its card, whichever shape made it" {
   legs = [(370, 205), (435, 205)]
   tab = open_tab("/#dinosaur")
   solve_by_hints(tab)
-  race(tab)
+  skip_through_race(tab)
   put(tab, 1, 37, 235)
   paint(tab, 2, "red")
   for (tick, score) in [(175, "97.5%"), (170, "100%")] {
     put(tab, 2, 37, tick)
-    race(tab)
+    skip_through_race(tab)
     expect overlap(tab) == score and hung(tab, "gallery", legs) == "red and teal: Gold, 100%"
   }
 }
@@ -212,7 +209,7 @@ test "a challenge's twins take their colors from the nearest in a race that wins
   ] {
     put(tab, 1, 24, red)
     put(tab, 2, 24, blue)
-    race(tab)
+    skip_through_race(tab)
     expect overlap(tab) == score and hung(tab, "challenges", discs) == "{card}: Gold, 100%"
   }
 
@@ -221,6 +218,6 @@ test "a challenge's twins take their colors from the nearest in a race that wins
     put(tab, number, 24, 200)
   }
 
-  race(tab)
+  skip_through_race(tab)
   expect overlap(tab) == "0%" and hung(tab, "challenges", discs) == "red and blue: Gold, 100%"
 }

@@ -1,8 +1,10 @@
 import test_tabs { BrowserTab, css, open_blank_tab, open_tab, role, wait }
-import ../looking {
-  delete, develop_cards, egg, everything, inked, make_saucer, open_studio, overlap, race, readings,
-  rename, set_like, slide,
+import ../helpers/keeping { delete, develop_cards, everything, rename }
+import ../helpers/pixels { inked }
+import ../helpers/playing {
+  make_saucer, open_studio, overlap, readings, set_like, skip_through_race, slide,
 }
+import ../helpers/samples { egg, saucer_link }
 import ../rules/links { ticket_for }
 import ../rules/runners { Runner }
 
@@ -21,7 +23,7 @@ fn cards(tab: BrowserTab) -> List<Text> {
 // The egg's own speed is notch -3. At -2 it wins silver, and at -1 bronze.
 fn race_egg(tab: BrowserTab, speed: Int) {
   set_like(tab, [Runner(:disc, 40, :red, speed: speed)])
-  race(tab)
+  skip_through_race(tab)
 }
 
 test "a picture's name arrives as plain text, and a damaged link adds nothing" {
@@ -51,7 +53,7 @@ test "a picture's name arrives as plain text, and a damaged link adds nothing" {
 
 test "a challenge's card is gray until a medal is won, and then keeps the best photograph" {
   tab = open_tab(bare_link)
-  race(tab)
+  skip_through_race(tab)
   tab.click("Gallery")
   expect cards(tab) == ["A challenge 1 shape"]
   expect inked(tab, ".challenges .target", [131, 136]) == [false, true]
@@ -127,12 +129,12 @@ test "a challenge with the saucer's very lineup shares nothing with the saucer" 
   tab = open_tab("/#saucer")
   make_saucer(tab)
   slide(tab, "Speed", -6)
-  race(tab)
+  skip_through_race(tab)
   before = everything(tab)
-  tab.visit("/#challenge/12485-2U6o407cc0A8s400cc")
+  tab.visit(saucer_link)
   expect readings(tab) == as_dealt and tab.is_disabled("Back to my best")
   make_saucer(tab)
-  race(tab)
+  skip_through_race(tab)
   tab.click("Gallery")
   develop_cards()
   expect tab.texts(css(".won")) == ["Silver, 88.8%", "Gold, 100%"]

@@ -1,5 +1,6 @@
 import test_tabs { BrowserTab, css, open_tab }
-import ../looking { make_saucer, open_studio, overlap, photo_at, readings, slide }
+import ../helpers/pixels { photo_at }
+import ../helpers/playing { make_saucer, open_studio, overlap, readings, slide }
 import ../rules/runners { Runner }
 
 with test_tabs

@@ -1,5 +1,6 @@
 import test_tabs { BrowserTab, css, open_tab }
-import ../looking { open_studio, photo_at, readings }
+import ../helpers/pixels { photo_at }
+import ../helpers/playing { open_studio, readings }
 import ../rules/runners { Runner }
 
 with test_tabs

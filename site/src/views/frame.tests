@@ -1,5 +1,6 @@
 import test_tabs { BrowserTab, css, open_tab, role }
-import ../looking { everything, readings, shapes, slide }
+import ../helpers/keeping { everything }
+import ../helpers/playing { is_selected, readings, shapes, slide }
 import ../rules/codes { encode }
 import ../rules/pictures { solution }
 
@@ -47,10 +48,6 @@ test "N and R work in the studio's Shape menu, and change no shape" {
   expect tab.attribute("Shape 2: pink square", "aria-pressed") == "true"
   tab.press_in("Shape", "r")
   expect shapes(tab) == "green dome, pink square, yellow triangle" and tab.is_visible("Pause")
-}
-
-fn is_selected(tab: BrowserTab, number: Int) -> Bool {
-  tab.attribute(css(".shapes button:nth-child({number})"), "aria-pressed") == "true"
 }
 
 test "the letters do what the help says and change no work, whichever control has the focus" {

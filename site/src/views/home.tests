@@ -1,4 +1,5 @@
-import test_tabs { css, open_tab }
+import test_tabs { open_tab }
+import ../helpers/pixels { Sheet }
 import ../rules/camera { nobody, preview }
 
 with test_tabs
@@ -8,13 +9,11 @@ test "each card shows its own target, at every eighth column and row" {
   tab = open_tab("/")
   tab.click("Pause")
   for picture in Picture.all {
-    card = css(".gallery a[href='#{picture.name}'] .target")
-    scale = tab.bounding_box(card).width / 400.0
+    card = Sheet(tab, ".gallery a[href='#{picture.name}'] .target")
     photo = preview(solution(picture))
     for column in 4..400 by 8 {
       for row in 4..240 by 8 {
-        pixel = tab.color_at(card, (F64(column) + 0.5) * scale, (F64(row) + 0.5) * scale)
-        expect (pixel.a == 255) == (photo[column][row] != nobody)
+        expect (card.at(column, row).a == 255) == (photo[column][row] != nobody)
       }
     }
   }

@@ -2,12 +2,14 @@
 import codec
 import json
 import test_tabs { BrowserTab, css, open_blank_tab, open_tab, role }
-import ../looking {
-  accented, delete, develop_cards, egg, everything, open_picture, open_studio, picture_names,
-  readings, rename,
-}
+import ../helpers/keeping { delete, develop_cards, everything, open_picture, picture_names, rename }
+import ../helpers/playing { open_studio, readings }
+import ../helpers/samples { egg }
 
 with test_tabs
+
+// One character, of one byte and two more for each accent.
+fn accented(accents: Int) -> Text { "a{"\u{301}".repeat(accents)}" }
 
 // A link to the egg that has the right checksum, whatever its name.
 fn link_named(name: Str) -> Text {

@@ -1,8 +1,9 @@
 // Painting the shapes of a gallery picture or a challenge.
 import test_tabs { BrowserTab, css, open_tab }
-import ../looking {
-  everything, layer_at, opaque, overlap, paint, photo_at, readings, shapes, slide, track_at,
-}
+import ../helpers/keeping { everything }
+import ../helpers/pixels { layer_at, opaque, photo_at, track_at }
+import ../helpers/playing { overlap, paint, readings, shapes, slide }
+import ../helpers/samples { saucer_link }
 import ../rules/codes { encode }
 import ../rules/pictures { solution }
 import ../rules/puzzles { deal }
@@ -40,7 +41,7 @@ test "a painted shape shows its color at once and after a reload, and nothing el
 }
 
 test "every screen has the same ten colors, and the menu follows the selected shape" {
-  tab = open_tab(each("/#saucer", "/#challenge/12485-2U6o407cc0A8s400cc", "/#studio"))
+  tab = open_tab(each("/#saucer", saucer_link, "/#studio"))
   names = tab.texts(css("[aria-label=Color] option"))
   expect names.join(" ") == "coal brown red orange yellow green teal blue purple pink"
   first = tab.value("Color")
@@ -85,13 +86,12 @@ test "hints finish a painted picture, and change no color" {
 }
 
 test "painting a challenge with the saucer's very lineup leaves the saucer alone" {
-  link = "/#challenge/12485-2U6o407cc0A8s400cc"
-  tab = open_tab(link)
+  tab = open_tab(saucer_link)
   paint(tab, 2, "yellow")
   tab.visit("/#saucer")
   expect shapes(tab) == "teal dome, purple disc"
   paint(tab, 1, "pink")
-  tab.visit(link)
+  tab.visit(saucer_link)
   expect shapes(tab) == "teal dome, yellow disc"
 }
 

@@ -1,5 +1,5 @@
 import test_tabs { BrowserTab, css, open_tab, wait }
-import ../looking { make_saucer, overlap, readings, run_race, set_like, slide }
+import ../helpers/playing { make_saucer, overlap, readings, set_like, slide, watch_whole_race }
 import ../rules/pictures { solution }
 import ../rules/runners { Setting }
 import ../rules/shapes { Shape }
@@ -47,7 +47,7 @@ test "another tab's work calls a race off, and wins nothing until it's raced" {
   expect overlap(tab) == "100%" and tab.count(css(".result")) == 0
   expect tab.stored(:local, "best") is none
 
-  run_race(tab)
+  watch_whole_race(tab)
   expect tab.count(css(".result")) == 1 and medals(other) == ["Gold, 100%"]
 }
 
@@ -57,7 +57,7 @@ test "a verdict goes when another tab changes the work, and the record is of wha
   make_saucer(tab)
   slide(tab, "Speed", -6)
   raced = overlap(tab)
-  run_race(tab)
+  watch_whole_race(tab)
   expect tab.is_visible("Silver!") and tab.is_visible("The judge makes it {raced}.")
 
   make_saucer(other)
@@ -93,7 +93,7 @@ test "Back to my best restores every shape of the record, as one step to undo" {
   tab = open_tab("/#saucer")
   make_saucer(tab)
   expect tab.is_disabled("Back to my best")
-  run_race(tab)
+  watch_whole_race(tab)
   expect tab.is_disabled("Back to my best")
   tab.click("Reset")
   dealt = overlap(tab)
@@ -108,7 +108,7 @@ test "Back to my best restores every shape of the record, as one step to undo" {
 
 test "a race that wins no medal is still a best to go back to" {
   tab = open_tab("/#saucer")
-  run_race(tab)
+  watch_whole_race(tab)
   slide(tab, "Lane", 20)
   tab.click("Back to my best")
   expect readings(tab) == "1×, none, none, 13, tick 65"

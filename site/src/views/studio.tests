@@ -1,7 +1,7 @@
 import test_tabs { TestColor, css, open_tab, role }
-import ../looking {
-  first_misprint, jumble, opaque, open_studio, overlap, photo_at, readings, set_like, slide,
-}
+import ../helpers/pixels { first_misprint, opaque, photo_at }
+import ../helpers/playing { open_studio, overlap, readings, set_like, slide }
+import ../helpers/samples { jumble }
 import ../rules/camera { nobody, preview }
 import ../rules/solutions
 

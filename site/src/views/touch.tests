@@ -1,7 +1,10 @@
 // Playing on a phone's touch screen.
 import json
 import test_tabs { BrowserTab, css, open_blank_tab, role, wait }
-import ../looking { everything, make_saucer, overlap, race, readings, slide }
+import ../helpers/keeping { everything }
+import ../helpers/playing {
+  expect_verdict_within_track, make_saucer, overlap, readings, skip_through_race, slide,
+}
 
 with test_tabs
 
@@ -78,14 +81,10 @@ test "on a sideways phone, the verdict stays within the track" {
   set_time_limit(120s)
   tab = open_phone("/#saucer", 568, 320)
   if each(true, false) { make_saucer(tab) }
-  race(tab)
+  skip_through_race(tab)
   for width in [568, 600, 640, 667, 704, 705, 740, 932] {
     tab.resize(width, 320)
-    track = tab.bounding_box(css(".track"))
-    for box in tab.bounding_boxes(css(".result, .result *")) {
-      expect box.y > track.y - 1.0 and box.y + box.height < track.y + track.height + 1.0
-      expect box.x > track.x - 1.0 and box.x + box.width < track.x + track.width + 1.0
-    }
+    expect_verdict_within_track(tab)
   }
 }
 

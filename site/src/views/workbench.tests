@@ -1,5 +1,8 @@
 import test_tabs { BrowserTab, becomes_true, css, open_tab, wait }
-import ../looking { layer_at, make_saucer, overlap, photo_at, run_race, slide }
+import ../helpers/pixels { layer_at, photo_at }
+import ../helpers/playing {
+  expect_verdict_within_track, make_saucer, overlap, skip_through_race, slide, watch_whole_race,
+}
 
 with test_tabs
 
@@ -13,7 +16,7 @@ test "the raced photograph is the one that was previewed" {
   slide(tab, "Spin", 9)
   previewed = samples(tab)
   expect previewed.has("red") and previewed.has("blank")
-  run_race(tab)
+  watch_whole_race(tab)
   expect tab.is_visible("As raced") and samples(tab) == previewed
   expect tab.is_visible("The judge makes it {overlap(tab)}, and bronze takes 70%.")
 }
@@ -21,13 +24,13 @@ test "the raced photograph is the one that was previewed" {
 test "a medal is announced at the finish, and leads on to the next picture" {
   tab = open_tab("/#saucer")
   make_saucer(tab)
-  run_race(tab)
+  watch_whole_race(tab)
   expect tab.texts(css("h2")) == ["A perfect likeness!"]
   tab.click("Keep adjusting")
 
   // This takes a seventh off the ellipse, which is 11% of the saucer.
   slide(tab, "Speed", -6)
-  run_race(tab)
+  watch_whole_race(tab)
   expect tab.texts(css("h2")) == ["Silver!"]
   tab.click("Next: Toadstool")
   expect tab.texts(css("h1, h2")) == ["Toadstool"] and tab.is_disabled("Undo")
@@ -65,7 +68,7 @@ test "the selected shape's image is outlined" {
 
 test "the photograph is saved as a PNG" {
   tab = open_tab("/#saucer")
-  run_race(tab)
+  watch_whole_race(tab)
   expect photo_at(tab, 535, 175) == "purple"
   tab.click("Save the photo")
   expect becomes_true(5s, () => tab.downloads().size == 1)
@@ -94,15 +97,10 @@ test "the verdict stays within the track, on a screen of any width" {
   set_time_limit(120s)
   tab = open_tab("/#saucer")
   if each(true, false) { make_saucer(tab) }
-  tab.click("Run the race")
-  tab.type("Tick", "599")
+  skip_through_race(tab)
   for width in [320, 390, 704, 705, 720, 820, 960, 1024, 1280] {
     tab.resize(width, 900)
-    track = tab.bounding_box(css(".track"))
-    for box in tab.bounding_boxes(css(".result, .result *")) {
-      expect box.y > track.y - 1.0 and box.y + box.height < track.y + track.height + 1.0
-      expect box.x > track.x - 1.0 and box.x + box.width < track.x + track.width + 1.0
-    }
+    expect_verdict_within_track(tab)
   }
 }
 
