@@ -51,6 +51,32 @@ test "a picture's name arrives as plain text, and a damaged link adds nothing" {
   expect cards(friend) == ["{name} 1 shape"] and friend.count(css("b")) == 0
 }
 
+test "a damaged link says so" {
+  tab = open_tab("/#challenge/5A2a79")
+  expect tab.has_text(role(:alert), "damaged") and tab.is_visible("Start playing")
+}
+
+test "a link that's lost its last shape, or its capitals, says that it's damaged" {
+  tab = open_tab("/#studio")
+  tab.click("Challenge a friend")
+  link = tab.value("Link")
+  damaged = each(link.first_bytes(link.size - 9), link.lower_ascii())
+  friend = open_tab("/#{damaged.cut('#').1 else ""}", browser: "friend")
+  expect friend.texts(css("h1")) == ["Photo Finish Portraits"]
+  expect friend.has_text(role(:alert), "damaged")
+}
+
+test "a link that was sent by the first version opens the same picture" {
+  tab = open_tab("/#challenge/1E3q567cc5Q6t225ag")
+  set_like(tab, [
+    Runner(:ring, 40, :orange, lane: 26, start: 56),
+    Runner(:bar, 52, :teal, lane: 29, start: 22, speed: -2, spin: -2, tilt: 4),
+  ])
+
+  expect tab.is_visible("Shape 1: orange ring") and tab.is_visible("Shape 2: teal bar")
+  expect overlap(tab) == "100%"
+}
+
 test "a challenge's card is gray until a medal is won, and then keeps the best photograph" {
   tab = open_tab(bare_link)
   skip_through_race(tab)

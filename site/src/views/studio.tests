@@ -1,6 +1,6 @@
-import test_tabs { TestColor, css, open_tab, role }
+import test_tabs { TestColor, css, open_tab }
 import ../helpers/pixels { first_misprint, opaque, photo_at }
-import ../helpers/playing { open_studio, overlap, readings, set_like, slide }
+import ../helpers/playing { open_studio, overlap, readings, slide }
 import ../helpers/samples { jumble }
 import ../rules/camera { nobody, preview }
 import ../rules/solutions
@@ -52,32 +52,6 @@ test "a friend gets the picture and its shapes, but not its settings" {
   }
 
   expect overlap(friend) == "100%"
-}
-
-test "a damaged link says so" {
-  tab = open_tab("/#challenge/5A2a79")
-  expect tab.has_text(role(:alert), "damaged") and tab.is_visible("Start playing")
-}
-
-test "a link that's lost its last shape, or its capitals, says that it's damaged" {
-  tab = open_tab("/#studio")
-  tab.click("Challenge a friend")
-  link = tab.value("Link")
-  damaged = each(link.first_bytes(link.size - 9), link.lower_ascii())
-  friend = open_tab("/#{damaged.cut('#').1 else ""}", browser: "friend")
-  expect friend.texts(css("h1")) == ["Photo Finish Portraits"]
-  expect friend.has_text(role(:alert), "damaged")
-}
-
-test "a link that was sent by the first version opens the same picture" {
-  tab = open_tab("/#challenge/1E3q567cc5Q6t225ag")
-  set_like(tab, [
-    Runner(:ring, 40, :orange, lane: 26, start: 56),
-    Runner(:bar, 52, :teal, lane: 29, start: 22, speed: -2, spin: -2, tilt: 4),
-  ])
-
-  expect tab.is_visible("Shape 1: orange ring") and tab.is_visible("Shape 2: teal bar")
-  expect overlap(tab) == "100%"
 }
 
 test "the link to a full studio has all of its shapes, as they are now" {
