@@ -55,6 +55,12 @@ test "a card opens its picture, with the target under the plain shapes" {
   expect tab.texts(css("h1")) == ["Flying saucer"]
 }
 
+test "an address that means nothing shows the front page, with no warning, and saves nothing" {
+  tab = open_tab(each("/#nonsense", "/#Horse", "/#challenge"))
+  expect tab.is_visible("Start playing") and tab.count(css(".warning")) == 0
+  expect tab.stored_keys(:local) == []
+}
+
 test "every screen fits a phone" {
   tab = open_tab(each("/", "/#horse", "/#studio"))
   tab.resize(360, 740)

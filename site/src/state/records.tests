@@ -126,6 +126,20 @@ test "records that are cleared while a tab is open don't come back" {
   expect tab.stored(:local, "best") is none
 }
 
+test "a medal that didn't fit in the storage is saved by the next race, of any picture" {
+  tab = open_tab("/#saucer")
+  make_saucer(tab)
+  tab.set_storage_full(true)
+  skip_through_race(tab)
+  expect tab.is_visible("A perfect likeness!") and tab.stored(:local, "best") is none
+  tab.set_storage_full(false)
+  tab.click("Next: Toadstool")
+  skip_through_race(tab)
+  tab.click("Gallery")
+  tab.reload()
+  expect tab.texts(css(".gallery li"))[..2] == ["Flying saucer Gold, 100%", "Toadstool 3 shapes"]
+}
+
 test "a challenge with a picture's own shapes leaves the gallery alone" {
   tab = open_tab("/#challenge/{encode(solution(:saucer))}")
   make_saucer(tab)

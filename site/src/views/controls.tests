@@ -48,6 +48,17 @@ test "Undo and Redo go to the shape that they change" {
   expect readings(tab) == "1×, none, none, 20, tick 65" and tab.is_disabled("Redo")
 }
 
+test "a mouse sets a slider as soon as it's pressed, as one step to undo" {
+  tab = open_tab("/#saucer")
+  lane = tab.bounding_box("Lane")
+  tab.point_at("Lane", lane.width - 1.0, lane.height / 2.0)
+  tab.pointer_down()
+  expect readings(tab) == "1×, none, none, 47, tick 65"
+  tab.pointer_up()
+  tab.click("Undo")
+  expect readings(tab) == "1×, none, none, 13, tick 65" and tab.is_disabled("Undo")
+}
+
 test "Reset can be undone" {
   tab = open_tab("/#saucer")
   make_saucer(tab)

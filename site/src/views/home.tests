@@ -1,5 +1,6 @@
-import test_tabs { open_tab }
+import test_tabs { css, open_tab }
 import ../helpers/pixels { Sheet }
+import ../helpers/playing { skip_through_race, solve_by_hints }
 import ../rules/camera { nobody, preview }
 
 with test_tabs
@@ -17,4 +18,23 @@ test "each card shows its own target, at every eighth column and row" {
       }
     }
   }
+}
+
+test "each verdict leads on to the next picture, until all twelve hang in gold" {
+  set_time_limit(10m)
+  tab = open_tab("/#saucer")
+  titles = [
+    "Toadstool", "Sailboat", "Umbrella", "Anchor", "Teapot", "Dinosaur", "Cat", "Elephant",
+    "Rooster", "Flamingo", "Horse",
+  ]
+
+  for way_on in titles.map(title => "Next: {title}") + ["Back to the gallery"] {
+    solve_by_hints(tab)
+    skip_through_race(tab)
+    expect tab.texts(css(".result a")) == [way_on]
+    tab.click(way_on)
+  }
+
+  expect tab.texts(css(".won")) == List.filled(12, "Gold, 100%")
+  expect tab.texts(css(".masthead .primary")) == ["Carry on: Horse"]
 }

@@ -1,5 +1,7 @@
 import test_tabs { BrowserTab, css, open_tab, wait }
-import ../helpers/playing { make_saucer, overlap, readings, set_like, slide, watch_whole_race }
+import ../helpers/playing {
+  make_saucer, overlap, readings, set_like, shape_button, slide, watch_whole_race,
+}
 import ../rules/pictures { solution }
 import ../rules/runners { Setting }
 import ../rules/shapes { Shape }
@@ -112,4 +114,30 @@ test "a race that wins no medal is still a best to go back to" {
   slide(tab, "Lane", 20)
   tab.click("Back to my best")
   expect readings(tab) == "1×, none, none, 13, tick 65"
+}
+
+// The lane and the start of each shape.
+fn places(tab: BrowserTab) -> List<Text> {
+  List.filled_by(tab.count(css(".shapes button")), at => {
+    tab.click(shape_button(at + 1))
+    tab.texts(css(".reading"))[3..].join(", ")
+  })
+}
+
+const horse_code =
+  "5M0j586fc5C0d356eg5C1t226f95M1y309d95s1w542bg5E1z507cg0w1o413cc2Y1l2898f2s1e235c94g1827acc"
+
+test "the horse's very lineup is dealt in lanes of its own, in the gallery or as a challenge" {
+  set_time_limit(120s)
+  horse_lanes = [13, 30, 8, 38, 13, 20, 7, 35, 13, 41]
+  usual_lanes = [13, 35, 8, 38, 13, 35, 7, 35, 13, 35]
+  for (address, lanes, score) in [
+    ("/#horse"[..], horse_lanes, "18%"),
+    ("/#challenge/{horse_code}"[..], horse_lanes, "18%"),
+    ("/#challenge/{horse_code.replace("5M0", "5M2")}"[..], usual_lanes, "13.5%"),
+  ] {
+    tab = open_tab(address)
+    expect places(tab) == List.filled_by(10, at => "{lanes[at]}, tick {65 + 30 * at}")
+    expect overlap(tab) == score
+  }
 }

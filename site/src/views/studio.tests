@@ -1,6 +1,6 @@
 import test_tabs { TestColor, css, open_tab }
 import ../helpers/pixels { first_misprint, opaque, photo_at }
-import ../helpers/playing { open_studio, overlap, readings, slide }
+import ../helpers/playing { is_selected, open_studio, overlap, readings, shapes, slide }
 import ../helpers/samples { jumble }
 import ../rules/camera { nobody, preview }
 import ../rules/solutions
@@ -16,6 +16,18 @@ test "an added shape can be restyled, and is still there after a reload" {
   slide(tab, "Start", 6)
   tab.reload()
   expect [230, 246, 251].map(tick => photo_at(tab, tick, 120)).join(" ") == "blank blue blank"
+}
+
+test "Add takes the selected kind and the next color, and Remove selects the shape before" {
+  tab = open_tab("/")
+  tab.click("New picture")
+  expect shapes(tab) == "blue square" and tab.value("Size") == "40"
+  tab.type("Shape", "ring")
+  for _ in 0..2 { tab.click("Add") }
+  expect shapes(tab) == "blue ring, brown ring, red ring" and is_selected(tab, 3)
+  expect tab.value("Size") == "36" and readings(tab) == "1×, none, none, 24, tick 200"
+  tab.click("Remove")
+  expect shapes(tab) == "blue ring, brown ring" and is_selected(tab, 2)
 }
 
 test "there are from one to twelve shapes, and Undo follows them" {
