@@ -49,7 +49,7 @@ fn enter_again() {
 
   for picture in Picture.all {
     lineup = @raced_in_this_tab.lineup(picture) else continue
-    if @saved.value.is_record(picture, lineup) { save_race(picture, lineup) }
+    if beats(lineup, best_lineup(picture), solution(picture)) { save_race(picture, lineup) }
   }
 }
 
