@@ -18,7 +18,7 @@ fn standing(raced: [Runner], held: List<Runner>?, model: [Runner]) -> Standing {
   holder = held else return :better
   (score, to_beat) = (score_of(raced, model), score_of(holder, model))
   if score > to_beat { return :better }
-  if score == to_beat { :tied } else { :worse(holder, medal_for(score) is not none) }
+  if score == to_beat { :tied } else { :worse(copy holder, medal_for(score) is not none) }
 }
 
 // This decides whether an old race is saved again. A tie doesn't count here, though it does for a

@@ -1,4 +1,5 @@
-// Keeps the best lineup for each of the gallery's pictures, and each challenge, in the browser.
+// Keeps the records in the browser. The gallery's are all under one key, and each challenge's is
+// under a key of its own.
 import storage
 import ./album
 import ../rules/bests { Best, beats, holder_after, record_after }
@@ -9,92 +10,114 @@ import ../rules/pictures { Picture, solution }
 import ../rules/puzzles { restore, score_of }
 import ../rules/runners { Runner }
 
+// The record by this tab's races alone. The storage has no lock, so a tab that finishes in the same
+// instant can save over one of them. So when a tab hears of another's save, it recovers by saving
+// again what was lost. If the records have been cleared it forgets its own, so they stay cleared.
+type OwnRecord { lineup: List<Runner>? = none }
+
+fn OwnRecord.enter(edit self, raced: List<Runner>, model: [Runner]) {
+  @lineup = holder_after(@lineup, raced, model)
+}
+
+// The lineup to save again, if what's saved is worse.
+fn OwnRecord.lost_from(self, saved: List<Runner>?, model: [Runner]) -> List<Runner>? {
+  own = try @lineup
+  if beats(own, saved, model) { own } else { none }
+}
+
+// The gallery
+
 // `before` is the gallery's records as they were when the race finished.
 data FinishedRace { picture: Picture, lineup: List<Runner>, before: Best, time: Moment }
 
-live saved = storage.slot(gallery_records_key, Best(), on.outside_change: enter_again())
-var raced_in_this_tab = Best()
+live gallery = storage.slot(gallery_records_key, Best(), on.outside_change: recover_gallery())
+var own_records = Map<Picture, OwnRecord>()
 var latest_race: FinishedRace? = none
 
-pub fn best_lineup(picture: Picture) -> List<Runner>? { @saved.value.lineup(picture) }
+pub fn best_lineup(picture: Picture) -> List<Runner>? { @gallery.value.lineup(picture) }
 
 pub fn has_medal(picture: Picture) -> Bool {
   lineup = best_lineup(picture) else return false
   medal_for(score_of(lineup, solution(picture))) is not none
 }
 
-pub fn enter(picture: Picture, lineup: List<Runner>) {
-  @latest_race = FinishedRace { picture, lineup, before: @saved.value, time: Clock.now() }
-  @raced_in_this_tab.enter(picture, lineup)
-  save_race(picture, lineup)
+pub fn enter(picture: Picture, raced: List<Runner>) {
+  @latest_race = FinishedRace { picture, lineup: raced, before: @gallery.value, time: Clock.now() }
+  @own_records.get_or_insert(picture, OwnRecord {}).enter(raced, solution(picture))
+  save_in_gallery(picture, raced)
 }
 
-fn save_race(picture: Picture, lineup: List<Runner>) {
-  @saved.change(it => it.enter(picture, lineup))
+fn save_in_gallery(picture: Picture, raced: List<Runner>) {
+  @gallery.change(it => it.enter(picture, raced))
 }
 
-// The storage has no lock, so a tab that finishes in the same instant can save over this tab's
-// record. Only a better lineup is saved again, or the latest race just once for its colors, so two
-// tabs never go on answering each other.
-fn enter_again() {
-  // Records that have been cleared stay cleared.
-  if @saved.found is none {
-    @raced_in_this_tab = Best()
+fn recover_gallery() {
+  if @gallery.found is none {
+    @own_records.clear()
     @latest_race = none
   }
 
-  if @latest_race.take() is some(race) and was_saved_over(race) {
-    save_race(race.picture, race.lineup)
-  }
-
+  recover_colors()
   for picture in Picture.all {
-    lineup = @raced_in_this_tab.lineup(picture) else continue
-    if beats(lineup, best_lineup(picture), solution(picture)) { save_race(picture, lineup) }
+    own = @own_records.get(picture) else continue
+    if own.lost_from(best_lineup(picture), solution(picture)) is some(lost) {
+      save_in_gallery(picture, lost)
+    }
   }
 }
 
-// A later race in the old colors would have left the other pictures' records as they were.
-fn was_saved_over(race: FinishedRace) -> Bool {
-  Clock.now() - race.time < album.hearing_time
-    and @saved.value.lineup(race.picture) == race.before.lineup(race.picture)
-    and @saved.value != race.before
+// A race that tied or did worse may still have changed its card. Only the gallery saves one again,
+// since only there can a race of another picture save over it. Under a challenge's key, the other
+// tab must have raced that same challenge, and then the later race rightly gives the colors.
+fn recover_colors() {
+  // A race is tried just once, so that two tabs never go on answering each other.
+  race = @latest_race.take() else return
+
+  // A tab that saves any later has heard of the race, so it didn't undo it by accident.
+  is_same_instant = Clock.now() - race.time < album.hearing_time
+
+  // A tab that hadn't heard has written this picture's record back as it was before.
+  is_undone = best_lineup(race.picture) == race.before.lineup(race.picture)
+
+  // So has one that raced this picture later in its old colors, but that changes no other record.
+  was_another_picture = @gallery.value != race.before
+
+  if is_same_instant and is_undone and was_another_picture {
+    save_in_gallery(race.picture, race.lineup)
+  }
 }
 
-// The record of the challenge that a screen has open. It's entered again as the gallery's are.
-pub helper challenge_record(entry: album.entry, model: List<Runner>) {
-  live record = storage.slot(record_key(encode(model)), "", on.outside_change: restore_own())
-  pub live lineup = restore(@record.value, model)
+// A challenge
 
-  // The record by this tab's races alone, and when the challenge that they were on had been added.
-  var own: List<Runner>? = none
+// The record of the challenge that a screen has open. Unlike a gallery picture, a challenge can be
+// deleted, so this asks its entry before each save.
+pub helper challenge_record(entry: album.entry, model: List<Runner>) {
+  live saved = storage.slot(record_key(encode(model)), "", on.outside_change: recover())
+  pub live lineup = restore(@saved.value, model)
+  var own = OwnRecord {}
+
+  // When the challenge had been added to the album, as of this tab's latest race.
   var added_at: Int? = none
 
-  pub fn enter_race(raced: List<Runner>) {
+  pub fn enter(raced: List<Runner>) {
     if not entry.keep() { return }
-    @own = holder_after(own_best(), raced, model)
+    if was_added_again() { @own = OwnRecord {} }
     @added_at = entry.label?.added_at
+    @own.enter(raced, model)
     save(raced)
-
-    // An earlier race may be unsaved. Judging is slow, so this first rules out the usual cases.
-    if @own != raced and @own != @lineup { save_own_if_better() }
-  }
-
-  // A challenge that was deleted, and opened again, starts with no record.
-  fn own_best() -> List<Runner>? {
-    if @added_at is none or @added_at == entry.label?.added_at { @own } else { none }
-  }
-
-  fn restore_own() {
-    if @record.found is none { @own = none }
-    if @own is not none and entry.keep() { save_own_if_better() }
-  }
-
-  fn save_own_if_better() {
-    if own_best() is some(raced) and beats(raced, @lineup, model) { save(raced) }
   }
 
   fn save(raced: List<Runner>) {
     target = copy model
-    @record.change(it => it = record_after(it, raced, target))
+    @saved.change(it => it = record_after(it, raced, target))
   }
+
+  fn recover() {
+    if @saved.found is none { @own = OwnRecord {} }
+    if @own.lineup is none or not entry.keep() or was_added_again() { return }
+    if @own.lost_from(@lineup, model) is some(lost) { save(lost) }
+  }
+
+  // A challenge that was deleted, and opened again, starts with no record.
+  fn was_added_again() -> Bool { @added_at is not none and @added_at != entry.label?.added_at }
 }

@@ -86,6 +86,21 @@ test "a medal outlasts another tab's save of the same instant" {
   expect tab.texts(css(".won")) == ["Gold, 100%", "Gold, 100%"]
 }
 
+test "a record that was saved over unheard is saved again with the next race" {
+  (address, key, theirs) = each(
+    ("/#saucer", "best", `{"codes":{"saucer":"2U6o407cc0A8s402cc"}}`),
+    ("/#challenge/2U6o407cc0A8s400cc", "best/2U6o407cc0A8s400cc", `"2U6o407cc0A8s402cc"`),
+  )
+
+  tab = open_tab(address)
+  make_saucer(tab)
+  skip_through_race(tab)
+  tab.store(:local, key, theirs, is_heard: false)
+  slide(tab, "Speed", -6)
+  skip_through_race(tab)
+  expect tab.stored(:local, key) == theirs.replace("402cc", "400cc")
+}
+
 // The more notches its second shape's speed is off, the worse a lineup scores.
 fn attempt(picture: Picture, notches_off: Int) -> List<Runner> {
   var lineup = solution(picture)

@@ -30,7 +30,7 @@ pub view SentChallenge(sent: Challenge, on.gone) {
       entry={@entry}
       best={@record.lineup}
       next={none}
-      on.raced={@record.enter_race(value)}
+      on.raced={@record.enter(value)}
     />
   }
 }
