@@ -3,9 +3,10 @@ import page
 import router
 import widgets/dialog
 import widgets/toasts
+import ./rules/addresses { Address, read_address }
 import ./rules/codes { encode }
-import ./rules/items { gallery_work_key, picture_prefix }
-import ./rules/links { Challenge, challenge_prefix, read_ticket }
+import ./rules/items { gallery_work_key }
+import ./rules/links { Challenge, read_ticket }
 import ./rules/pictures { Picture, solution }
 import ./state/album
 import ./state/records
@@ -17,25 +18,25 @@ import ./views/studio { Studio }
 // Nothing in the album is deleted without asking.
 claim before album.delete(_) { dialog.confirm returned true }
 
-const deleted_challenge = "deleted-challenge"
+live address = read_address(router.fragment())
 
-// This is the fragment, except that "studio" stands for a picture. So the opening picture's screen,
-// with its drag and its Undo, carries on when it joins the album and gets an address.
-var place = place_for(router.fragment())
+// This is the address, except that the studio's stands for a picture. So the opening picture's
+// screen, with its drag and its Undo, carries on when it joins the album and gets an address.
+var place = place_for(@address)
 
-fn place_for(fragment: Str) -> Text {
-  if fragment != "studio" { return fragment }
-  "{picture_prefix}{album.pictures().first()?.id else page.uuid()}"
+fn place_for(address: Address) -> Address {
+  if address != :studio { return address }
+  :own_picture(album.pictures().first()?.id else page.uuid())
 }
 
 task follow_address {
-  restart on router.fragment()
+  restart on @address
 
-  if router.fragment() == "studio" and album.pictures().first() is some(newest) {
-    router.replace("#picture/{newest.id}")
+  if @address == :studio and album.pictures().first() is some(newest) {
+    router.replace(Address.own_picture(newest.id).href())
   }
 
-  @place = place_for(router.fragment())
+  @place = place_for(@address)
 }
 
 task scroll_to_top {
@@ -45,43 +46,45 @@ task scroll_to_top {
 }
 
 view Page() {
-  <Screen key={@place} fragment={@place}/>
+  <Screen key={@place} place={@place}/>
   <dialog.ConfirmDialog/>
   <toasts.ToastList/>
 }
 
-view Screen(fragment: Str) {
-  if Picture.from_name(fragment) is some(picture) {
-    <Puzzle
-      title={picture.title}
-      tip={picture.tip}
-      solution={solution(picture)}
-      work_key={gallery_work_key(picture)}
-      best={records.best_lineup(picture)}
-      next={picture.next()}
-      on.raced={records.enter(picture, value)}
-    />
-  } else if fragment.strip_prefix(challenge_prefix) is some(ticket) {
-    if read_ticket(ticket) is some(sent) {
-      // Once it's deleted the link has to leave the address, or a reload would add it again.
-      <SentChallenge sent={sent} on.gone={router.replace("#{deleted_challenge}")}/>
-    } else {
-      <HomeInstead reason="That challenge's link is damaged. Ask for it to be sent again."/>
+view Screen(place: Address) {
+  match place {
+    :gallery(picture) => {
+      <Puzzle
+        title={picture.title}
+        tip={picture.tip}
+        solution={solution(picture)}
+        work_key={gallery_work_key(picture)}
+        best={records.best_lineup(picture)}
+        next={picture.next()}
+        on.raced={records.enter(picture, value)}
+      />
     }
-  } else if fragment == deleted_challenge {
-    <HomeInstead reason="That challenge is gone. It was deleted in another tab."/>
-  } else if fragment.strip_prefix(picture_prefix) is some(id) {
-    <OwnPicture id={id}/>
-  } else {
-    <Home/>
+    :challenge(ticket) => {
+      if read_ticket(ticket) is some(sent) {
+        // Once it's deleted the link has to leave the address, or a reload would add it again.
+        <SentChallenge sent={sent} on.gone={router.replace(Address.deleted_challenge.href())}/>
+      } else {
+        <HomeInstead reason="That challenge's link is damaged. Ask for it to be sent again."/>
+      }
+    }
+    :deleted_challenge => {
+      <HomeInstead reason="That challenge is gone. It was deleted in another tab."/>
+    }
+    :own_picture(id) => <OwnPicture id={id}/>
+    else => <Home/>
   }
 }
 
 view OwnPicture(id: Str) {
   live entry = album.entry(
     :picture(id),
-    may_be_new: router.fragment() == "studio",
-    on.join: router.replace("#picture/{id}"),
+    may_be_new: @address == :studio,
+    on.join: router.replace(Address.own_picture(id).href()),
   )
 
   if @entry.is_gone {

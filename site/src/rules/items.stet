@@ -23,7 +23,8 @@ pub fn read_label(text: Str) -> Label {
   Label { name: Name.of(saved.name) else "", added_at: saved.added_at }
 }
 
-pub const picture_prefix = "picture/"
+const picture_label_prefix = "picture/"
+const challenge_label_prefix = "challenge/"
 
 // The studio had just one picture before there was an album. Its work is still where it was.
 pub const first_picture = Item.picture("first")
@@ -35,8 +36,8 @@ pub fn gallery_work_key(picture: Picture) -> Text { "draft/{encode(solution(pict
 
 pub fn Item.label_key(self) -> Text {
   match self {
-    :picture(id) => "{picture_prefix}{id}"
-    :challenge(code) => "challenge/{code}"
+    :picture(id) => "{picture_label_prefix}{id}"
+    :challenge(code) => "{challenge_label_prefix}{code}"
   }
 }
 
@@ -89,8 +90,8 @@ pub proof fn shares_no_key(item: Item, other: Item, picture: Picture) {
 pub fn item_labeled(key: Str) -> Item? {
   claim every item: Item { (result == item) == (key == item.label_key()) }
 
-  if key.strip_prefix(picture_prefix) is some(id) { return :picture(id) }
-  :challenge(try key.strip_prefix("challenge/"))
+  if key.strip_prefix(picture_label_prefix) is some(id) { return :picture(id) }
+  :challenge(try key.strip_prefix(challenge_label_prefix))
 }
 
 // What's added comes before all the rest, even if the clock has been put back.

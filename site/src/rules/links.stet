@@ -1,11 +1,9 @@
-// A challenge's link has this prefix after its "#", and then a ticket, which holds the lineup and
-// its name. People have three kinds of ticket: "CODE", "CHECKSUM-CODE" and "nCHECKSUM-CODE-NAME".
+// A challenge's link ends with a ticket, which holds the lineup and its name. People have three
+// kinds of ticket: "CODE", "CHECKSUM-CODE" and "nCHECKSUM-CODE-NAME".
 import codec
 import ./codes { decode, encode, longest_code, most_runners }
 import ./names { Name }
 import ./runners { Runner }
-
-pub const challenge_prefix = "challenge/"
 
 // No code begins with this, so a long name's checksum can't be taken for one when it's cut short.
 const named_mark = "n"

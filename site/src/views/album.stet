@@ -7,6 +7,7 @@ import ./canvases { Film }
 import ./cards { PictureCard, PuzzleCard }
 import ./darkroom { Darkroom }
 import ./renaming { RenameDialog }
+import ../rules/addresses { Address }
 import ../rules/camera { preview }
 import ../rules/items { Item }
 import ../rules/links { Challenge, ticket_for }
@@ -28,7 +29,7 @@ pub view Album() {
 
   fn start_picture() {
     id = album.add_picture("", single_shape) else return
-    router.push("#picture/{id}")
+    router.push(Address.own_picture(id).href())
   }
 
   <section class="pictures" aria-labelledby="pictures" tabindex="-1">
@@ -70,7 +71,7 @@ view PictureItem(picture: OwnPicture, place: Int, on.change) {
   live title: Text = picture_title(picture.name)
 
   <li>
-    <a href="#picture/{picture.id}">
+    <a href={Address.own_picture(picture.id).href()}>
       <Darkroom title={@title} place={place}>
         <PictureCard title={@title} lineup={picture.lineup}/>
       </Darkroom>
@@ -109,7 +110,7 @@ view ChallengeItem(challenge: KeptChallenge, place: Int, on.change) {
   live title: Text = challenge_title(challenge.name)
 
   <li>
-    <a href="#challenge/{ticket_for(Challenge { lineup: challenge.lineup })}">
+    <a href={Address.challenge(ticket_for(Challenge { lineup: challenge.lineup })).href()}>
       <Darkroom title={@title} place={place}>
         <PuzzleCard title={@title} model={challenge.lineup} best={challenge.best}/>
       </Darkroom>

@@ -2,6 +2,7 @@
 import icons { Icon }
 import widgets/dialog
 import widgets/shortcuts { Command }
+import ../rules/addresses { Address }
 import ../rules/judge { Medal, percent }
 import ../rules/runners { run_up }
 import ../state/editor { editor }
@@ -56,7 +57,9 @@ pub view Frame(
   <title>"{title} · Photo Finish Portraits"</title>
   <main on.keydown={press(event)}>
     <header class="top-bar">
-      <a class="button ghost" href="#"><Icon name={icons.arrow_left}/>"Gallery"</a>
+      <a class="button ghost" href={Address.front_page.href()}>
+        <Icon name={icons.arrow_left}/>"Gallery"
+      </a>
       <hgroup><h1 class="name" dir="auto">{title}</h1><p>{tip}</p></hgroup>
       <button class="ghost icon" aria-label="Help" on.click={run(:help)}>
         <Icon name={icons.info}/>

@@ -3,6 +3,7 @@ import icons { Icon }
 import ./album { Album }
 import ./cards { PuzzleCard }
 import ./demonstration { Demonstration }
+import ../rules/addresses { Address }
 import ../rules/camera { preview }
 import ../rules/judge { medal_for, percent }
 import ../rules/pictures { Picture, solution }
@@ -24,8 +25,10 @@ pub view Home() {
         </p>
       </hgroup>
       <div class="row">
-        <a class="button" href="#studio"><Icon name={icons.shapes}/>"Make your own"</a>
-        <a class="button primary" href="#{@next.name}">
+        <a class="button" href={Address.studio.href()}>
+          <Icon name={icons.shapes}/>"Make your own"
+        </a>
+        <a class="button primary" href={Address.gallery(@next).href()}>
           if @next == :saucer { "Start playing" } else { "Carry on: {@next.title}" }
           <Icon name={icons.arrow_right}/>
         </a>
@@ -36,7 +39,7 @@ pub view Home() {
     <ul class="gallery cards">
       for picture in Picture.all {
         <li>
-          <a href="#{picture.name}">
+          <a href={Address.gallery(picture).href()}>
             <PuzzleCard
               title={picture.title}
               model={solution(picture)}

@@ -1,4 +1,5 @@
 import icons { Icon }
+import ../rules/addresses { Address }
 import ../rules/judge { Medal, Score, medal_for, percent, perfect }
 import ../rules/pictures { Picture }
 
@@ -28,9 +29,9 @@ pub view Verdict(score: Score, next: Picture?) {
     </h2>
     <p>"The judge makes it {percent(score)}."</p>
     if next is some(picture) {
-      <a class="button primary" href="#{picture.name}">"Next: {picture.title}"</a>
+      <a class="button primary" href={Address.gallery(picture).href()}>"Next: {picture.title}"</a>
     } else {
-      <a class="button primary" href="#">"Back to the gallery"</a>
+      <a class="button primary" href={Address.front_page.href()}>"Back to the gallery"</a>
     }
   } else {
     <h2>"No medal yet"</h2>

@@ -8,8 +8,9 @@ import ./frame { Frame }
 import ./range { Range }
 import ./renaming { RenameDialog }
 import ./workbench { Workbench }
+import ../rules/addresses { Address }
 import ../rules/codes { encode, most_runners }
-import ../rules/links { Challenge, challenge_prefix, ticket_for }
+import ../rules/links { Challenge, ticket_for }
 import ../rules/names { Name, picture_title }
 import ../rules/runners { Color, Runner, largest_radius, smallest_radius }
 import ../rules/shapes { Shape }
@@ -117,7 +118,7 @@ view Outfit(work: editor) {
 view ShareDialog(sent: Challenge, on.close) {
   var notice = ""
   var page_address = "{window.location.origin}{window.location.pathname}"
-  live link = "{@page_address}#{challenge_prefix}{ticket_for(sent)}"
+  live link = "{@page_address}{Address.challenge(ticket_for(sent)).href()}"
 
   action copy_link() {
     skip if running
