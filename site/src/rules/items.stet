@@ -23,6 +23,11 @@ pub fn read_label(text: Str) -> Label {
   Label { name: Name.of(saved.name) else "", added_at: saved.added_at }
 }
 
+// Work, and a challenge's record, are each saved as a lineup's code in a JSON string.
+pub fn write_code(code: Text) -> Text { json.encode(code) }
+
+pub fn read_code(text: Str) -> Text? { json.try_decode<Text>(text) }
+
 const picture_label_prefix = "picture/"
 const challenge_label_prefix = "challenge/"
 

@@ -1,12 +1,12 @@
 // Keeps the album in the browser. Each change reads the storage afresh, since another tab may have
 // changed it.
-import json
 import page
 import storage
 import widgets/toasts
 import ../rules/codes { decode, encode }
 import ../rules/items {
-  Item, Label, first_picture, item_labeled, read_label, record_key, time_to_add,
+  Item, Label, first_picture, item_labeled, read_code, read_label, record_key, time_to_add,
+  write_code,
 }
 import ../rules/names { Name }
 import ../rules/puzzles { restore }
@@ -57,16 +57,13 @@ fn label_of(item: Item) -> Label? {
   }
 }
 
-// Reads what a slot has saved.
-fn code_at(key: Str) -> Text {
-  json.try_decode<Text>(Storage.get(:local, key) else return "") else ""
-}
+fn code_at(key: Str) -> Text { read_code(Storage.get(:local, key) else return "") else "" }
 
 // Gives the new picture's id, or none if there's no room for it.
 pub fn add_picture(name: Name, lineup: [Runner]) -> Text? {
   id = page.uuid()
   item = Item.picture(id)
-  if save(item.work_key(), json.encode(encode(lineup))) and add(item, name) { return id }
+  if save(item.work_key(), write_code(encode(lineup))) and add(item, name) { return id }
   erase(item)
   none
 }

@@ -1,16 +1,24 @@
-// The lineup that's being worked on. A drag or a slide changes it many times, and is then settled
-// as one step to undo.
+// The lineup that's being worked on. A drag or a slide changes it many times, each of which is
+// saved, and is then settled as one step to undo.
 import extra/undo
+import ./album
+import ./draft { draft }
 import ../rules/colors { painted }
 import ../rules/grips { Grip, Point }
 import ../rules/runners { Color, Runner, Setting }
 
-// `on.touch` gives the selected runner whenever it's chosen or the lineup changes, and `on.keep`
-// gives the lineup after each change. It doesn't wait for the end of a gesture, which may not come.
-pub helper editor(first_lineup: List<Runner>, on.touch: Runner, on.keep: List<Runner>) {
-  pub var lineup = first_lineup
+// The first three parameters are the draft's. `on.touch` gives the selected runner whenever it's
+// chosen or the lineup changes.
+pub helper editor(
+  key: Str,
+  entry: album.entry?,
+  lineup_in: fn(Str) -> List<Runner>,
+  on.touch: Runner,
+) {
+  live saved = draft(key, entry, lineup_in, on.outside_change: adopt(@saved.lineup))
+  pub var lineup: List<Runner> = @saved.lineup
   pub var selected = 0
-  var settled = first_lineup
+  var settled: List<Runner> = @saved.lineup
   var grip: Grip? = none
   var history = undo.History<List<Runner>>.new()
 
@@ -18,6 +26,9 @@ pub helper editor(first_lineup: List<Runner>, on.touch: Runner, on.keep: List<Ru
   pub live held_by = @grip?.pointer
   pub live can_undo = @history.can_undo() or @lineup != @settled
   pub live can_redo = @history.can_redo() and @lineup == @settled
+
+  // The page can be left at any moment, even in the middle of a drag or a slide.
+  tested claim @saved.lineup == @lineup
 
   task open { select(0) }
 
@@ -84,7 +95,7 @@ pub helper editor(first_lineup: List<Runner>, on.touch: Runner, on.keep: List<Ru
   }
 
   // Takes up another tab's work. The history goes, or Undo would erase that work.
-  pub fn adopt(other: List<Runner>) {
+  fn adopt(other: List<Runner>) {
     @grip = none
     @history.clear()
     @lineup = other
@@ -109,8 +120,10 @@ pub helper editor(first_lineup: List<Runner>, on.touch: Runner, on.keep: List<Ru
 
   fn report_change(select_position: Int) {
     select(select_position)
-    on.keep(@lineup)
+    save()
   }
+
+  pub fn save() { @saved.save(@lineup) }
 }
 
 // The position of the first runner that has changed, or else of the last runner.

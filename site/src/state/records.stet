@@ -4,7 +4,7 @@ import storage
 import ./album
 import ../rules/bests { Best, beats, holder_after, record_after }
 import ../rules/codes { encode }
-import ../rules/items { gallery_records_key, record_key }
+import ../rules/items { gallery_records_key, read_code, record_key, write_code }
 import ../rules/judge { medal_for }
 import ../rules/pictures { Picture, solution }
 import ../rules/puzzles { restore, score_of }
@@ -92,7 +92,14 @@ fn recover_colors() {
 // The record of the challenge that a screen has open. Unlike a gallery picture, a challenge can be
 // deleted, so this asks its entry before each save.
 pub helper challenge_record(entry: album.entry, model: List<Runner>) {
-  live saved = storage.slot(record_key(encode(model)), "", on.outside_change: recover())
+  live saved = storage.slot(
+    record_key(encode(model)),
+    "",
+    from_text: read_code,
+    to_text: write_code,
+    on.outside_change: recover(),
+  )
+
   pub live lineup = restore(@saved.value, model)
   var own = OwnRecord {}
 

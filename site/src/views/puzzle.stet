@@ -1,12 +1,10 @@
 // The screen on which a target is made.
 import icons { Icon }
-import storage
 import ./controls { ColorMenu, Controls }
 import ./frame { Frame }
 import ./scores { ScoreBar, Verdict }
 import ./workbench { Workbench }
 import ../rules/camera { preview }
-import ../rules/codes { encode }
 import ../rules/hints { hint_for }
 import ../rules/judge { perfect, score_photo }
 import ../rules/pictures { Picture }
@@ -30,23 +28,14 @@ pub view Puzzle(
 ) {
   var hint_note = ""
   live dealt = deal(solution)
-  live draft = storage.slot(work_key, "", on.outside_change: @work.adopt(@saved))
-  live saved: List<Runner> = restore(@draft.value, solution) else @dealt
   live player = playback(on.finish: on.raced(value))
-  live work = editor(@saved, on.touch: look_at(value), on.keep: keep(value))
+  live work =
+    editor(work_key, entry, code => restore(code, solution) else @dealt, on.touch: look_at(value))
   live target = silhouette_of(solution)
   live score = score_photo(preview(@work.lineup), @target)
 
   // This is what `can_be_made` starts from.
   tested claim has_same_shapes(@work.lineup, solution)
-
-  // The page can be left at any moment, even in the middle of a drag or a slide.
-  tested claim @saved == @work.lineup
-
-  fn keep(lineup: [Runner]) {
-    if entry is some(challenge) and not challenge.keep() { return }
-    @draft.set(encode(lineup))
-  }
 
   fn look_at(runner: Runner) {
     @player.preview_at(runner.crossing_tick())

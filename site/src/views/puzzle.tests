@@ -2,6 +2,7 @@ import test_tabs { BrowserTab, css, open_tab, wait }
 import ../helpers/playing {
   make_saucer, overlap, readings, set_like, shape_button, slide, watch_whole_race,
 }
+import ../rules/codes { encode }
 import ../rules/pictures { solution }
 import ../rules/runners { Setting }
 import ../rules/shapes { Shape }

@@ -1,7 +1,6 @@
 // The screen with no target, on which any shapes can be raced and sent to a friend as a challenge.
 import browser
 import icons { Icon }
-import storage
 import widgets/dialog
 import ./controls { ColorMenu, Controls }
 import ./frame { Frame }
@@ -9,7 +8,7 @@ import ./range { Range }
 import ./renaming { RenameDialog }
 import ./workbench { Workbench }
 import ../rules/addresses { Address }
-import ../rules/codes { encode, most_runners }
+import ../rules/codes { most_runners }
 import ../rules/links { Challenge, ticket_for }
 import ../rules/names { Name, picture_title }
 import ../rules/runners { Color, Runner, largest_radius, smallest_radius }
@@ -21,27 +20,22 @@ import ../state/playback { playback }
 pub view Studio(entry: album.entry) {
   var is_sharing = false
   var is_renaming = false
-  live draft = storage.slot(entry.work_key, "", on.outside_change: @work.adopt(@saved))
-  live saved: List<Runner> = album.lineup_in(@draft.value)
   live name: Name = entry.label?.name else ""
   live player = playback()
-  live work =
-    editor(@saved, on.touch: @player.preview_at(value.crossing_tick()), on.keep: keep(value))
+  live work = editor(
+    entry.work_key,
+    entry,
+    album.lineup_in,
+    on.touch: @player.preview_at(value.crossing_tick()),
+  )
 
   // A code can't be read back unless this holds.
   tested claim 1 <= @work.lineup.size <= most_runners
 
-  // The page can be left at any moment, even in the middle of a drag or a slide.
-  tested claim @saved == @work.lineup
-
-  fn keep(lineup: [Runner]) {
-    if entry.keep() { @draft.set(encode(lineup)) }
-  }
-
   // A name is a change too, so it brings the opening picture into the album.
   fn rename(wanted: Name) {
     if wanted == @name { return }
-    if entry.label is none { keep(@work.lineup) }
+    if entry.label is none { @work.save() }
     entry.set_name(wanted)
   }
 

@@ -2,7 +2,6 @@
 import json
 import test_tabs { css, open_blank_tab, open_tab }
 import ../helpers/playing { make_saucer, overlap, readings, slide }
-import ../rules/codes { encode }
 import ../rules/pictures { Picture, solution }
 
 with test_tabs
