@@ -117,21 +117,24 @@ pub const hearing_time = 2s
 pub helper entry(item: Item, may_be_new: Bool, first_name: Name = "", on.join) {
   pub var label = label_of(item)
   pub var is_gone = @label is none and not may_be_new
-  var last_kept: Moment? = none
+  var last_saved: Moment? = none
   pub live work_key = item.work_key()
   live other_tabs = storage.watch("", on.outside_change: look_again())
 
-  // Call this before each save, and don't save unless it gives true.
-  pub fn keep() -> Bool {
+  // Call this before each save of the item's work or record, and don't save if it's then gone. It
+  // sees a deletion that this tab hasn't heard of yet.
+  pub fn prepare_to_save() {
     look_again()
-    if @is_gone { return false }
-    @last_kept = Clock.now()
-    if @label is none and add(item, first_name) {
-      look_again()
-      on.join()
-    }
+    if @is_gone { return }
+    @last_saved = Clock.now()
+    if @label is none { try_to_join() }
+  }
 
-    true
+  // If there's no room the page warns, and the next save tries again.
+  fn try_to_join() {
+    if not add(item, first_name) { return }
+    look_again()
+    on.join()
   }
 
   pub fn set_name(name: Name) {
@@ -146,7 +149,7 @@ pub helper entry(item: Item, may_be_new: Bool, first_name: Name = "", on.join) {
 
       // This tab may have saved just as another was deleting. If it has been idle, it may instead
       // be hearing old news, and mustn't touch a challenge that has been opened again since.
-      if @last_kept is some(time) and Clock.now() - time < hearing_time { erase(item) }
+      if @last_saved is some(time) and Clock.now() - time < hearing_time { erase(item) }
     }
 
     @label = found

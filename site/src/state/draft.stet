@@ -24,7 +24,11 @@ pub helper draft(
   pub live lineup: List<Runner> = lineup_in(@code.value)
 
   pub fn save(changed: [Runner]) {
-    if entry is some(item) and not item.keep() { return }
+    if entry is some(item) {
+      item.prepare_to_save()
+      if item.is_gone { return }
+    }
+
     @code.set(encode(changed))
   }
 }

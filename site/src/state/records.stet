@@ -107,7 +107,8 @@ pub helper challenge_record(entry: album.entry, model: List<Runner>) {
   var added_at: Int? = none
 
   pub fn enter(raced: List<Runner>) {
-    if not entry.keep() { return }
+    entry.prepare_to_save()
+    if entry.is_gone { return }
     if was_added_again() { @own = OwnRecord {} }
     @added_at = entry.label?.added_at
     @own.enter(raced, model)
@@ -121,7 +122,9 @@ pub helper challenge_record(entry: album.entry, model: List<Runner>) {
 
   fn recover() {
     if @saved.found is none { @own = OwnRecord {} }
-    if @own.lineup is none or not entry.keep() or was_added_again() { return }
+    if @own.lineup is none { return }
+    entry.prepare_to_save()
+    if entry.is_gone or was_added_again() { return }
     if @own.lost_from(@lineup, model) is some(lost) { save(lost) }
   }
 

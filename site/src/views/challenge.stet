@@ -11,8 +11,10 @@ pub view SentChallenge(sent: Challenge, on.gone) {
   live record = records.challenge_record(@entry, sent.lineup)
   live name: Name = if sent.name.is_empty() { @entry.label?.name else "" } else { sent.name }
 
+  // Opening a link counts as a save, so it brings the challenge into the album.
   task open {
-    if @entry.keep() and not sent.name.is_empty() { @entry.set_name(sent.name) }
+    @entry.prepare_to_save()
+    if not @entry.is_gone and not sent.name.is_empty() { @entry.set_name(sent.name) }
   }
 
   task leave {
