@@ -5,9 +5,9 @@ import ./codes { encode, most_runners }
 import ./colors { differs_only_in_color }
 import ./judge { Medal, medal_for }
 import ./pictures { Picture, solution }
-import ./puzzles { has_same_shapes, restore, score_of }
+import ./puzzles { restore, score_of }
 import ./runners { Runner }
-import ./twins { has_right_colors, repainted }
+import ./twins { has_right_colors, has_same_shapes, repainted }
 
 // How a race compares with the lineup that holds the record. Other shapes can't hold one, since it
 // would be ignored when it was read back.

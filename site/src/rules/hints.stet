@@ -1,5 +1,6 @@
 // A hint moves one slider to where the target's own lineup has it.
 import ./runners { Runner, Setting, degrees_per_tilt }
+import ./twins { is_same_shape }
 
 pub data Hint { position: Int, setting: Setting, notch: Int }
 
@@ -47,7 +48,7 @@ fn pair_up(lineup: [Runner], solution: [Runner]) -> List<Runner> {
     for taken, pairing in best {
       for position, place in solution {
         now_taken = taken | (1 << position)
-        if now_taken == taken or not are_twins(runner, place) { continue }
+        if now_taken == taken or not is_same_shape(runner, place) { continue }
         candidate = pairing.extended(runner, place)
         if longer.get(now_taken) is some(rival) and not candidate.is_better_than(rival) { continue }
         longer[now_taken] = candidate
@@ -59,9 +60,6 @@ fn pair_up(lineup: [Runner], solution: [Runner]) -> List<Runner> {
 
   best.values().first()?.places else panic("a lineup has its target's shapes")
 }
-
-// The target is gray and only overlap is judged, so their colors may differ.
-fn are_twins(a: Runner, b: Runner) -> Bool { a.shape == b.shape and a.radius == b.radius }
 
 fn wrong_settings(runner: Runner, model: Runner) -> List<Setting> {
   order.filter(setting => runner.is_affected_by(setting) and differs(runner, model, setting))

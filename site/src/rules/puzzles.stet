@@ -6,6 +6,7 @@ import ./colors { has_same_colors }
 import ./judge { Score, Silhouette, is_overlap, perfect, score_photo, silhouette }
 import ./runners { Runner, Setting, rows_per_lane }
 import ./solutions
+import ./twins { has_same_shapes }
 
 // Neighbors get different lanes, so that bars of one color don't run together.
 const dealt_lanes = [13, 35, 7, 41]
@@ -38,8 +39,8 @@ pub fn score_of(lineup: [Runner], solution: [Runner]) -> Score {
   score_photo(preview(lineup), silhouette_of(solution))
 }
 
-// Whether each runner has a twin among the others, in any color.
-spec fn has_twins(lineup: [Runner], others: [Runner]) -> Bool {
+// Whether each runner is among the others with all of its settings, in any color.
+spec fn is_among(lineup: [Runner], others: [Runner]) -> Bool {
   every runner in lineup {
     any other in others { runner == Runner { ..other, color: runner.color } }
   }
@@ -51,7 +52,7 @@ pub proof fn only_silhouettes_count(lineup: [Runner], other: [Runner], solution:
     score_of(lineup, solution) == score_of(other, solution)
   }
 
-  claim if has_twins(lineup, other) and has_twins(other, lineup) {
+  claim if is_among(lineup, other) and is_among(other, lineup) {
     silhouette_of(lineup) == silhouette_of(other)
   }
 }
@@ -81,18 +82,6 @@ pub fn restore(code: Str, solution: [Runner]) -> List<Runner>? {
   saved = try decode(code)
   if has_same_shapes(saved, solution) { saved } else { none }
 }
-
-pub fn has_same_shapes(lineup: [Runner], other: [Runner]) -> Bool {
-  if lineup.size != other.size { return false }
-  for position, runner in lineup {
-    if not is_same_shape(runner, other[position]) { return false }
-  }
-
-  true
-}
-
-// The player chooses the colors, so a puzzle fixes only each shape's kind and size.
-pub fn is_same_shape(a: Runner, b: Runner) -> Bool { a.shape == b.shape and a.radius == b.radius }
 
 spec fn with_notch(runner: Runner, setting: Setting, notch: Int) -> Runner {
   var moved = runner

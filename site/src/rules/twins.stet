@@ -1,8 +1,20 @@
 // Twins are shapes of one kind and size. They can take each other's places, so a twin's number
 // doesn't say which part of the picture it made.
 import ./colors { differs_only_in_color }
-import ./puzzles { has_same_shapes, is_same_shape }
 import ./runners { Runner }
+
+// The player chooses the colors and the settings, so a puzzle fixes only each shape's kind and
+// size. Two of a lineup's shapes are twins if this is true of them.
+pub fn is_same_shape(a: Runner, b: Runner) -> Bool { a.shape == b.shape and a.radius == b.radius }
+
+pub fn has_same_shapes(lineup: [Runner], other: [Runner]) -> Bool {
+  if lineup.size != other.size { return false }
+  for position, runner in lineup {
+    if not is_same_shape(runner, other[position]) { return false }
+  }
+
+  true
+}
 
 // The colors that a worse race must leave on a card, however it pairs the twins.
 pub spec fn has_right_colors(
@@ -76,7 +88,7 @@ fn pair_nearest(card: [Runner], raced: [Runner]) -> List<Int> {
     }
   }
 
-  // Until they're paired, shapes hold the partners that are left, so that there's one for each.
+  // Until they're paired, shapes have the partners that are left, so that there's one for each.
   var partners = List.filled_by(card.size, at => at), is_paired = List.filled(card.size, false)
   loop {
     invariant every hung, shape in card {
@@ -94,37 +106,37 @@ fn pair_nearest(card: [Runner], raced: [Runner]) -> List<Int> {
     }
 
     pairs = open_pairs(card, is_paired)
-    (next, holder) =
-      pairs.min_by(((a, b)) => rank(card, a, raced, partners[b])) else return partners
+    (next, giver) = pairs.min_by(((a, b)) => rank(card, a, raced, partners[b])) else return partners
 
-    partners.swap(next, holder)
+    partners.swap(next, giver)
     is_paired[next] = true
   }
 }
 
-// Each unpaired shape, with each unpaired one that holds a partner for it, which may be itself.
+// The position of each unpaired shape, with that of each unpaired one that could give it a partner,
+// which may be itself.
 fn open_pairs(card: [Runner], is_paired: [Bool]) -> List<(Int, Int)> {
   require is_paired.size == card.size
-  claim every (hung, holder) in result { can_pair(card, is_paired, hung, holder) }
+  claim every (hung, giver) in result { can_pair(card, is_paired, hung, giver) }
   claim every hung in 0..card.size {
-    every holder in 0..card.size {
-      if can_pair(card, is_paired, hung, holder) { result.has((hung, holder)) }
+    every giver in 0..card.size {
+      if can_pair(card, is_paired, hung, giver) { result.has((hung, giver)) }
     }
   }
 
   left = List.filled_by(card.size, at => at).filter(at => not is_paired[at])
-  all_pairs = left.flat_map(hung => left.map(holder => (hung, holder)))
+  all_pairs = left.flat_map(hung => left.map(giver => (hung, giver)))
   prove every hung in left {
-    every holder in left { all_pairs.has((hung, holder)) }
+    every giver in left { all_pairs.has((hung, giver)) }
   }
 
-  all_pairs.filter(((hung, holder)) => is_same_shape(card[hung], card[holder]))
+  all_pairs.filter(((hung, giver)) => is_same_shape(card[hung], card[giver]))
 }
 
-spec fn can_pair(card: [Runner], is_paired: [Bool], hung: Int, holder: Int) -> Bool {
+spec fn can_pair(card: [Runner], is_paired: [Bool], hung: Int, giver: Int) -> Bool {
   0 <= hung < card.size
-    and 0 <= holder < card.size
+    and 0 <= giver < card.size
     and not is_paired[hung]
-    and not is_paired[holder]
-    and is_same_shape(card[hung], card[holder])
+    and not is_paired[giver]
+    and is_same_shape(card[hung], card[giver])
 }

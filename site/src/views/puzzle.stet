@@ -8,8 +8,9 @@ import ../rules/camera { preview }
 import ../rules/hints { hint_for }
 import ../rules/judge { perfect, score_photo }
 import ../rules/pictures { Picture }
-import ../rules/puzzles { deal, has_same_shapes, restore, silhouette_of }
+import ../rules/puzzles { deal, restore, silhouette_of }
 import ../rules/runners { Runner }
+import ../rules/twins { has_same_shapes }
 import ../rules/wording { reading }
 import ../state/album
 import ../state/editor { editor }
