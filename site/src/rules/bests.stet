@@ -1,12 +1,12 @@
 // A record is the best lineup that has been raced for a target, painted by the races since. Only
 // its code is kept, and it's judged afresh, so a score always belongs to its photograph.
 import json { Json }
-import ./codes { encode, most_runners }
+import ./codes { encode, most_runners, restore }
 import ./colors { differs_only_in_color }
 import ./judge { Medal, medal_for }
 import ./pictures { Picture, solution }
-import ./puzzles { restore, score_of }
 import ./runners { Runner }
+import ./scoring { score_of }
 import ./twins { has_right_colors, has_same_shapes, repainted }
 
 // How a race compares with the lineup that holds the record. Other shapes can't hold one, since it

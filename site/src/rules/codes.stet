@@ -2,6 +2,7 @@
 // Codes that people have shared depend on the order of the shapes, the colors and the notches.
 import ./runners { Color, Lane, Radius, Runner, Setting, Speed, Spin, Start, Tilt }
 import ./shapes { Shape }
+import ./twins { has_same_shapes }
 
 pub const most_runners = 12
 
@@ -96,6 +97,15 @@ fn value_of(digit: u8) -> Int? {
   claim every value in 0..digits.size { (result == value) == (digits[value] == digit) }
 
   digits.bytes.find(digit)
+}
+
+// A saved attempt is no use if it's damaged, or was made with other shapes.
+pub fn restore(code: Str, solution: [Runner]) -> List<Runner>? {
+  claim if result is some(lineup) { has_same_shapes(lineup, solution) and decode(code) == lineup }
+  claim if decode(code) is some(lineup) and has_same_shapes(lineup, solution) { result == lineup }
+
+  saved = try decode(code)
+  if has_same_shapes(saved, solution) { saved } else { none }
 }
 
 // A friend's link, or saved work, gives back the very lineup that it was made from.

@@ -1,8 +1,9 @@
 import ./camera
+import ./dealing { deal }
 import ./judge { perfect }
 import ./pictures { Picture, solution }
-import ./puzzles { deal, score_of }
 import ./runners { Tilt }
+import ./scoring { score_of }
 import ./shapes { Shape }
 
 fn follow_hints(take lineup: List<Runner>, model: [Runner]) -> List<Runner> {

@@ -3,13 +3,12 @@
 import page
 import storage
 import widgets/toasts
-import ../rules/codes { decode, encode }
+import ../rules/codes { decode, encode, restore }
 import ../rules/items {
   Item, Label, first_picture, item_labeled, read_code, read_label, record_key, time_to_add,
   write_code,
 }
 import ../rules/names { Name }
-import ../rules/puzzles { restore }
 import ../rules/runners { Runner }
 import ../rules/solutions
 

@@ -3,12 +3,12 @@
 import storage
 import ./album
 import ../rules/bests { Best, beats, holder_after, record_after }
-import ../rules/codes { encode }
+import ../rules/codes { encode, restore }
 import ../rules/items { gallery_records_key, read_code, record_key, write_code }
 import ../rules/judge { medal_for }
 import ../rules/pictures { Picture, solution }
-import ../rules/puzzles { restore, score_of }
 import ../rules/runners { Runner }
+import ../rules/scoring { score_of }
 
 // The record by this tab's races alone. The storage has no lock, so a tab that finishes in the same
 // instant can save over one of them. So when a tab hears of another's save, it recovers by saving

@@ -1,8 +1,8 @@
 import ./canvases { Film, Guide }
 import ../rules/camera { preview }
 import ../rules/judge { medal_for, percent }
-import ../rules/puzzles { score_of, silhouette_of }
 import ../rules/runners { Runner }
+import ../rules/scoring { score_of, silhouette_of }
 
 // A card shows the gray target until a medal is won, and then the player's own photograph.
 pub view PuzzleCard(title: Str, model: List<Runner>, best: List<Runner>?) {

@@ -7,7 +7,7 @@ import ../rules/addresses { Address }
 import ../rules/camera { preview }
 import ../rules/judge { medal_for, percent }
 import ../rules/pictures { Picture, solution }
-import ../rules/puzzles { score_of, silhouette_of }
+import ../rules/scoring { score_of, silhouette_of }
 import ../state/records
 
 pub view Home() {

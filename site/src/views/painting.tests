@@ -5,8 +5,8 @@ import ../helpers/pixels { layer_at, opaque, photo_at, track_at }
 import ../helpers/playing { overlap, paint, readings, shapes, slide }
 import ../helpers/samples { saucer_link }
 import ../rules/codes { encode }
+import ../rules/dealing { deal }
 import ../rules/pictures { solution }
-import ../rules/puzzles { deal }
 import ../rules/runners { Color }
 
 with test_tabs

@@ -5,11 +5,13 @@ import ./frame { Frame }
 import ./scores { ScoreBar, Verdict }
 import ./workbench { Workbench }
 import ../rules/camera { preview }
+import ../rules/codes { restore }
+import ../rules/dealing { deal }
 import ../rules/hints { hint_for }
 import ../rules/judge { perfect, score_photo }
 import ../rules/pictures { Picture }
-import ../rules/puzzles { deal, restore, silhouette_of }
 import ../rules/runners { Runner }
+import ../rules/scoring { silhouette_of }
 import ../rules/twins { has_same_shapes }
 import ../rules/wording { reading }
 import ../state/album

@@ -6,8 +6,8 @@ import ./stage { Stage }
 import ../paint/prints
 import ../rules/camera { first_tick, preview }
 import ../rules/judge { Silhouette }
-import ../rules/puzzles { silhouette_of }
 import ../rules/races { Race }
+import ../rules/scoring { silhouette_of }
 import ../state/editor { editor }
 import ../state/playback { playback }
 
