@@ -1,6 +1,6 @@
 import ./camera { columns, nobody, preview, rows }
 import ./judge { medal_for }
-import ./pictures { Picture, solution }
+import ./pictures { solution }
 import ./scoring { score_of }
 
 test "no picture is dealt with a medal already won" {

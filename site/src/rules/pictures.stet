@@ -32,4 +32,9 @@ pub table solution(picture: Picture) -> List<Runner> {
   :horse     => solutions.horse
 }
 
+// The picture that has this very lineup, in every color and setting.
+pub fn picture_of(lineup: [Runner]) -> Picture? {
+  Picture.all.first_where(picture => solution(picture) == lineup)
+}
+
 pub fn Picture.next(self) -> Picture? { Picture.all.get(Int(self) + 1) }
