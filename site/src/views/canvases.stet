@@ -8,77 +8,67 @@ import ../rules/camera { Photo, columns, rows }
 import ../rules/judge { Silhouette }
 import ../rules/runners { Runner }
 
-pub view Film(photo: Photo, lineup: List<Runner>, label: Str) {
+// `paint` is given the pen when the canvas appears, and again whenever `subject` changes. A subject
+// should borrow what's large, so that it isn't copied.
+view Canvas<T: Equal + Copy>(
+  subject: T,
+  paint: later nonblocking fn(CanvasRenderingContext2D),
+  ...canvas,
+) {
   var pen: CanvasRenderingContext2D? = none
 
   task repaint {
-    restart on @pen is none, photo, lineup
+    restart on @pen is none, subject
 
-    film.paint(@pen else return, photo, lineup)
+    paint(@pen else return)
   }
 
-  <canvas
+  <canvas ... on.mount={@pen = element.get_context("2d")}></canvas>
+}
+
+pub view Film(photo: Photo, lineup: List<Runner>, label: Str) {
+  <Canvas
     class="film"
     width={columns}
     height={rows}
     role="img"
     aria-label={label}
-    on.mount={@pen = element.get_context("2d")}
-  ></canvas>
+    subject={(photo[..], lineup[..])}
+    paint={pen => film.paint(pen, photo, lineup)}
+  />
 }
 
 pub view Track(lineup: List<Runner>, tick: Int, selected: Int?) {
-  var pen: CanvasRenderingContext2D? = none
-
-  task repaint {
-    restart on @pen is none, lineup, tick, selected
-
-    track.paint(@pen else return, lineup, tick, selected)
-  }
-
-  <canvas
+  <Canvas
     class="track"
     width={track.width * track.sharpness}
     height={rows * track.sharpness}
     role="img"
     aria-label="The track at tick {tick}"
-    on.mount={@pen = element.get_context("2d")}
-  ></canvas>
+    subject={(lineup[..], tick, selected)}
+    paint={pen => track.paint(pen, lineup, tick, selected)}
+  />
 }
 
 // A guide lies under or over the film, and is never part of the photograph.
 pub view Guide(silhouette: Silhouette, look: Look, name: Literal) {
-  var pen: CanvasRenderingContext2D? = none
-
-  task repaint {
-    restart on @pen is none, silhouette, look
-
-    silhouettes.paint(@pen else return, silhouette, look)
-  }
-
-  <canvas
+  <Canvas
     class={name}
     width={columns}
     height={rows}
     aria-hidden="true"
-    on.mount={@pen = element.get_context("2d")}
-  ></canvas>
+    subject={(silhouette[..], look)}
+    paint={pen => silhouettes.paint(pen, silhouette, look)}
+  />
 }
 
 pub view Badge(runner: Runner) {
-  var pen: CanvasRenderingContext2D? = none
-
-  task repaint {
-    restart on @pen is none, runner
-
-    figures.paint_badge(@pen else return, runner)
-  }
-
-  <canvas
+  <Canvas
     class="shape"
     width={figures.badge_size}
     height={figures.badge_size}
     aria-hidden="true"
-    on.mount={@pen = element.get_context("2d")}
-  ></canvas>
+    subject={runner}
+    paint={pen => figures.paint_badge(pen, runner)}
+  />
 }
