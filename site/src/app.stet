@@ -1,13 +1,13 @@
-// The address's fragment chooses the screen, so the site works on any static host.
+// The address's fragment chooses the screen, so a static host will do. The page has to be at the
+// top of its site, and not in a folder, since that's where it looks for its files.
 import page
 import router
 import widgets/dialog
 import widgets/toasts
 import ./rules/addresses { Address, read_address }
-import ./rules/codes { encode }
 import ./rules/items { gallery_work_key }
-import ./rules/links { Challenge, read_ticket }
-import ./rules/pictures { Picture, solution }
+import ./rules/links { read_ticket }
+import ./rules/pictures { solution }
 import ./state/album
 import ./state/records
 import ./views/challenge { SentChallenge }

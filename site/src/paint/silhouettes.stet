@@ -5,6 +5,10 @@ import ../rules/judge { Silhouette }
 
 pub type Look = filled(color: Literal) | outlined(color: Literal)
 
+// A target is pale under a photograph, and darker as an outline or alone on a card.
+pub const pale_gray: Literal = "#d3ccbe"
+pub const dark_gray: Literal = "#b3ab9c"
+
 // Some marked rows of one column, from `top` to just above `bottom`.
 data Run { column: Int, top: Int, bottom: Int }
 

@@ -3,12 +3,10 @@ import icons { Icon }
 import router
 import storage
 import widgets/dialog
-import ./canvases { Film }
 import ./cards { PictureCard, PuzzleCard }
 import ./darkroom { Darkroom }
 import ./renaming { RenameDialog }
 import ../rules/addresses { Address }
-import ../rules/camera { preview }
 import ../rules/items { Item }
 import ../rules/links { Challenge, ticket_for }
 import ../rules/names { challenge_title, picture_title }

@@ -1,4 +1,5 @@
 import ./canvases { Film, Guide }
+import ../paint/silhouettes { dark_gray }
 import ../rules/camera { preview }
 import ../rules/judge { medal_for, percent }
 import ../rules/runners { Runner }
@@ -14,7 +15,7 @@ pub view PuzzleCard(title: Str, model: List<Runner>, best: List<Runner>?) {
     <small class="won {medal.name}">"{medal.label}, {percent(@score)}"</small>
   } else {
     <div class="paper">
-      <Guide silhouette={silhouette_of(model)} look={:filled("#b3ab9c")} name="target"/>
+      <Guide silhouette={silhouette_of(model)} look={:filled(dark_gray)} name="target"/>
     </div>
     <strong class="name" dir="auto">{title}</strong>
     <small>{model.size.with_noun("shape", "shapes")}</small>

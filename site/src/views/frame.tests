@@ -1,4 +1,4 @@
-import test_tabs { BrowserTab, css, open_tab, role }
+import test_tabs { css, open_tab, role }
 import ../helpers/keeping { everything }
 import ../helpers/playing { is_selected, readings, shapes, slide }
 import ../rules/codes { encode }

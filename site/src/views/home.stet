@@ -4,10 +4,7 @@ import ./album { Album }
 import ./cards { PuzzleCard }
 import ./demonstration { Demonstration }
 import ../rules/addresses { Address }
-import ../rules/camera { preview }
-import ../rules/judge { medal_for, percent }
 import ../rules/pictures { Picture, solution }
-import ../rules/scoring { score_of, silhouette_of }
 import ../state/records
 
 pub view Home() {

@@ -4,6 +4,7 @@ import ./canvases { Film, Guide }
 import ./drag_surface { DragSurface }
 import ./stage { Stage }
 import ../paint/prints
+import ../paint/silhouettes { dark_gray, pale_gray }
 import ../rules/camera { first_tick, preview }
 import ../rules/judge { Silhouette }
 import ../rules/races { Race }
@@ -53,11 +54,11 @@ view Preview(work: editor, target: Silhouette?) {
   live selection = silhouette_of([work.runner])
 
   if target is some(wanted) {
-    <Guide silhouette={wanted} look={:filled("#d3ccbe")} name="target"/>
+    <Guide silhouette={wanted} look={:filled(pale_gray)} name="target"/>
   }
   <Film photo={@photo} lineup={work.lineup} label="The preview"/>
   if target is some(wanted) {
-    <Guide silhouette={wanted} look={:outlined("#b3ab9c")} name="target-edge"/>
+    <Guide silhouette={wanted} look={:outlined(dark_gray)} name="target-edge"/>
   }
   <Guide silhouette={@selection} look={:outlined("#ffffff")} name="selection"/>
   <DragSurface work={work} photo={@photo}/>
