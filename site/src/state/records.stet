@@ -66,9 +66,9 @@ fn recover_gallery() {
   }
 }
 
-// A race that tied or did worse may still have changed its card. Only the gallery saves one again,
-// since only there can a race of another picture save over it. Under a challenge's key, the other
-// tab must have raced that same challenge, and then the later race rightly gives the colors.
+// A race that tied or did worse may still have changed its card. Only the gallery saves such a race
+// again, since only there can a race of another picture save over it. Under a challenge's key, the
+// other tab must have raced that same challenge, and then the later race rightly gives the colors.
 fn recover_colors() {
   // A race is tried just once, so that two tabs never go on answering each other.
   race = @latest_race.take() else return
