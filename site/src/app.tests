@@ -1,5 +1,6 @@
 import test_tabs { becomes_true, css, open_blank_tab, open_tab, wait }
 import ./helpers/pixels { layer_at, photo_at, track_at }
+import ./helpers/playing { is_selected, overlap, readings, shapes, slide, watch_whole_race }
 
 with test_tabs
 
@@ -53,6 +54,25 @@ test "a card opens its picture, with the target under the plain shapes" {
   expect tab.texts(css("h1")) == ["Photo Finish Portraits"]
   tab.back()
   expect tab.texts(css("h1")) == ["Flying saucer"]
+}
+
+test "the flying saucer is won just as README.md says" {
+  tab = open_tab("/")
+  tab.click("Start playing")
+  expect shapes(tab) == "teal dome, purple disc" and is_selected(tab, 1)
+  slide(tab, "Lane", 24)
+  slide(tab, "Start", 40)
+  expect readings(tab) == "1×, none, none, 24, tick 200" and overlap(tab) == "24.1%"
+  tab.click("Shape 2: purple disc")
+  slide(tab, "Lane", 28)
+  slide(tab, "Start", 40)
+  expect readings(tab) == "1×, none, none, 28, tick 200" and overlap(tab) == "49.4%"
+  tab.press_in("Speed", "home")
+  expect readings(tab) == "0.3×, none, none, 28, tick 200" and overlap(tab) == "100%"
+  watch_whole_race(tab)
+  expect tab.is_visible("A perfect likeness!")
+  tab.click("Gallery")
+  expect tab.texts(css(".gallery li"))[0] == "Flying saucer Gold, 100%"
 }
 
 test "an address that means nothing shows the front page, with no warning, and saves nothing" {
